@@ -1,0 +1,51 @@
+// A call filter, and what it does with one call.
+import json { Json }
+import ./call_table { Call, CallTable, RawNumber, Token }
+
+pub type Action = allow | deny | trap
+
+// The range includes both ends. It tests the raw number, so a rule for 59 doesn't match 59 with the
+// alternate-ABI bit set.
+pub data Rule { token: Token, from: RawNumber, to: RawNumber, action: Action }
+  where from <= to, "from can't be above to"
+
+pub type Rules = List<Rule> where it.size <= 4096
+
+// A filter's rules, together with the table that they were submitted with.
+pub data Filter { default: Action, rules: Rules, table: CallTable }
+pub Filter is Json
+
+// Why a call got its action. A rule is given by its index in `Filter.rules`.
+pub type Reason = rule(Size) | default | undeclared_token
+
+pub data Verdict { action: Action, reason: Reason }
+
+pub spec fn matches(rule: Rule, call: Call) -> Bool {
+  rule.token == call.token and rule.from <= call.number <= rule.to
+}
+
+pub fn Filter.evaluate(self, call: Call) -> Verdict {
+  claim if not @table.has(call.token) { result.action is :deny }
+
+  claim match result.reason {
+    :undeclared_token => not @table.has(call.token)
+    :rule(index) => @table.has(call.token)
+      and index < @rules.size
+      and matches(@rules[index], call)
+      and result.action == @rules[index].action
+      and every earlier in 0..index { not matches(@rules[earlier], call) }
+    :default => @table.has(call.token)
+      and result.action == @default
+      and every rule in @rules { not matches(rule, call) }
+  }
+
+  if not @table.has(call.token) { return Verdict { action: :deny, reason: :undeclared_token } }
+
+  for index, rule in @rules {
+    if rule.from <= call.number <= rule.to and rule.token == call.token {
+      return Verdict { action: rule.action, reason: :rule(index) }
+    }
+  }
+
+  Verdict { action: @default, reason: :default }
+}

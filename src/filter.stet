@@ -49,3 +49,26 @@ pub fn Filter.evaluate(self, call: Call) -> Verdict {
 
   Verdict { action: @default, reason: :default }
 }
+
+// Returns a number up to which every call from `call` on matches the same rules, and so gets the
+// same verdict. It lets a scan go through the rules once for a run of numbers, not once for each.
+pub fn Filter.end_of_run(self, call: Call) -> RawNumber {
+  claim result >= call.number
+  claim every rule in @rules {
+    if rule.token == call.token {
+      (rule.from <= call.number or result < rule.from) and (rule.to < call.number or result <= rule.to)
+    }
+  }
+
+  var end: RawNumber = 0xffff_ffff
+  for rule in @rules {
+    if rule.token != call.token { continue }
+    if call.number < rule.from {
+      end = min(end, rule.from - 1)
+    } else if call.number <= rule.to {
+      end = min(end, rule.to)
+    }
+  }
+
+  end
+}

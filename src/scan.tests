@@ -1,0 +1,135 @@
+import ./call_table { Architecture }
+import ./filter { Action, Rule }
+import ./samples { rule_json, sample_filter }
+
+const bit = 0x4000_0000
+
+fn ways_around(filter: Filter) -> List<(Text, Text, Int)> {
+  scan(filter).gaps.map(gap => (gap.routine, gap.allowed.token, gap.allowed.number))
+}
+
+test "a denied routine is found behind the alternate-ABI bit and behind another token" {
+  filter = sample_filter("allow", [rule_json("x86_64", 59, 59, "deny")])
+  expect ways_around(filter) == [("execve", "x86_64", bit + 59), ("execve", "i386", 11)]
+  expect scan(filter).counts == Counts { allowed: 407, denied: 1, trapped: 0 }
+}
+
+test "a filter that denies every way to a routine has no gaps" {
+  filter = sample_filter("allow", [
+    rule_json("x86_64", 59, 59, "deny"),
+    rule_json("x86_64", bit + 59, bit + 59, "deny"),
+    rule_json("i386", 11, 11, "deny"),
+  ])
+
+  expect ways_around(filter) == []
+}
+
+test "the default can be what denies a routine, at either end of the table" {
+  filter = sample_filter("deny", [rule_json("x86_64", bit, bit + 101, "allow")])
+  expect ways_around(filter)
+    == [("read", "x86_64", bit), ("execve", "x86_64", bit + 59), ("ptrace", "x86_64", bit + 101)]
+}
+
+test "a trapped call is neither denied nor allowed" {
+  expect ways_around(sample_filter("allow", [rule_json("x86_64", 59, 59, "trap")])) == []
+  expect ways_around(sample_filter("trap", [rule_json("x86_64", 59, 59, "deny")])) == []
+}
+
+test "a call that reaches no routine is never part of a gap" {
+  expect ways_around(sample_filter("allow", [rule_json("i386", bit, bit + 101, "deny")])) == []
+  expect ways_around(sample_filter("deny", [rule_json(each("i386", "arm"), 59, 59, "allow")])) == []
+}
+
+test "two numbers of one token can reach the same routine" {
+  table = `{"arm": {"alternate_abi": false, "routines": [[983042, "open"], [5, "open"]]}}`
+  filter = sample_filter("allow", [rule_json("arm", 5, 5, "deny")], table)
+  expect ways_around(filter) == [("open", "arm", 983_042)]
+}
+
+test "a table with no routines has no gaps" {
+  filter = sample_filter("allow", [], `{"arm": {"alternate_abi": true, "routines": []}}`)
+  expect scan(filter) == Report { counts: Counts { allowed: 2 }, gaps: [] }
+}
+
+// The model's world is small, so that rules and routines often overlap. The table declares x86 and
+// arm, and never mips.
+type SmallToken = x86 | arm | mips
+type SmallRoutine = open | kill | fork
+type SmallNumber = Int where 0 <= it <= 5
+data End { number: SmallNumber, has_bit: Bool }
+data SmallRule { token: SmallToken, ends: (End, End), action: Action }
+type SmallTable = List<SmallRoutine?> where it.size <= 6
+
+fn SmallRule.range(self) -> (Int, Int) {
+  one = @ends.0.number + if @ends.0.has_bit { bit } else { 0 }
+  other = @ends.1.number + if @ends.1.has_bit { bit } else { 0 }
+  (min(one, other), max(one, other))
+}
+
+fn architecture(routines: SmallTable, alternate_abi: Bool) -> Architecture {
+  var listed = Map<CallNumber, Routine>()
+  for number, routine in routines {
+    if routine is some(known) { listed[number] = known.name }
+  }
+
+  Architecture { alternate_abi, routines: listed }
+}
+
+data Tried { call: Call, routine: SmallRoutine?, action: Action }
+
+// The scan as SPEC.md words it, calling none of the real code.
+fn try_all(default: Action, rules: [SmallRule], x86: SmallTable, arm: SmallTable) -> List<Tried> {
+  highest = max(
+    x86.find_last_where(it => it is not none) else 0,
+    arm.find_last_where(it => it is not none) else 0,
+  )
+
+  var tried = List<Tried>()
+  for token in [SmallToken.x86, SmallToken.arm] {
+    routines = if token is :x86 { x86 } else { arm }
+    for offset in [0, bit] {
+      for number in 0..=highest {
+        raw = number + offset
+        first = rules.first_where(it => it.token == token and it.range().0 <= raw <= it.range().1)
+        is_routed = number < routines.size and (offset == 0 or token is :x86)
+        tried.push(Tried {
+          call: Call { token: token.name, number: raw },
+          routine: if is_routed { routines[number] } else { none },
+          action: first?.action else default,
+        })
+      }
+    }
+  }
+
+  tried
+}
+
+test "a scan agrees with a plain model" (
+  default: Action,
+  rules: List<SmallRule>,
+  x86: SmallTable,
+  arm: SmallTable,
+) {
+  report = scan(Filter {
+    default,
+    rules: rules.map(it => {
+      Rule { token: it.token.name, from: it.range().0, to: it.range().1, action: it.action }
+    }),
+    table: Map.of_pairs([("x86", architecture(x86, true)), ("arm", architecture(arm, false))]),
+  })
+
+  tried = try_all(default, rules, x86, arm)
+  var expected = List<(Call, Call)>()
+  for allowed in tried {
+    if allowed.action is not :allow or allowed.routine is none { continue }
+    denied = tried.first_where(it => it.action is :deny and it.routine == allowed.routine)
+    if denied is some(first) { expected.push((allowed.call, first.call)) }
+  }
+
+  expect report.gaps.map(gap => (gap.allowed, gap.denied)) == expected
+  expect report.counts == Counts {
+    allowed: tried.count(it => it.action is :allow),
+    denied: tried.count(it => it.action is :deny),
+    trapped: tried.count(it => it.action is :trap),
+  }
+}

@@ -54,14 +54,21 @@ pub fn Filter.evaluate(self, call: Call) -> Verdict {
 // same verdict. It lets a scan go through the rules once for a run of numbers, not once for each.
 pub fn Filter.end_of_run(self, call: Call) -> RawNumber {
   claim result >= call.number
-  claim every rule in @rules {
-    if rule.token == call.token {
-      (rule.from <= call.number or result < rule.from) and (rule.to < call.number or result <= rule.to)
+  claim every number: RawNumber {
+    if call.number <= number <= result {
+      @evaluate(Call { token: call.token, number }) == @evaluate(call)
     }
   }
 
   var end: RawNumber = 0xffff_ffff
-  for rule in @rules {
+  for index, rule in @rules {
+    invariant end >= call.number
+    invariant every done in @rules[..index] {
+      if done.token == call.token {
+        (done.from <= call.number or end < done.from) and (done.to < call.number or end <= done.to)
+      }
+    }
+
     if rule.token != call.token { continue }
     if call.number < rule.from {
       end = min(end, rule.from - 1)

@@ -21,10 +21,51 @@ pub data Report { counts: Counts, gaps: List<Gap> }
 // A call that reaches a routine, and what the filter does with it.
 data Way { call: Call, routine: Routine, verdict: Verdict }
 
+spec fn Counts.total(self) -> Int { @allowed + @denied + @trapped }
+
+spec fn Gap.is_real(self, filter: Filter) -> Bool {
+  routine_of(filter.table, @allowed) == some(@routine)
+    and routine_of(filter.table, @denied) == some(@routine)
+    and filter.evaluate(@allowed) == Verdict { action: :allow, reason: @allowed_by }
+    and filter.evaluate(@denied) == Verdict { action: :deny, reason: @denied_by }
+}
+
+spec fn Way.is_real(self, filter: Filter) -> Bool {
+  routine_of(filter.table, @call) == some(@routine) and filter.evaluate(@call) == @verdict
+}
+
+spec fn has_call(ways: [Way], call: Call) -> Bool {
+  any way in ways { way.call == call }
+}
+
 pub fn scan(filter: Filter) -> Report {
+  // Every gap is real.
+  claim every gap in result.gaps { gap.is_real(filter) }
+
+  // No gap is missed. This speaks of all possible calls, and not only those that the scan tries.
+  claim every allowed: Call, denied: Call {
+    if routine_of(filter.table, allowed) is not none
+        and routine_of(filter.table, allowed) == routine_of(filter.table, denied)
+        and filter.evaluate(allowed).action is :allow
+        and filter.evaluate(denied).action is :deny {
+      any gap in result.gaps { gap.allowed == allowed }
+    }
+  }
+
+  claim result.counts.total() == filter.table.size * 2 * (call_table.max_number(filter.table) + 1)
+
   highest = call_table.max_number(filter.table)
   var counts = Counts {}, ways = List<Way>()
   for token, _ in filter.table {
+    invariant every way in ways { way.is_real(filter) }
+    invariant every call: Call {
+      if routine_of(filter.table, call) is not none and not _rest.has(call.token) {
+        has_call(ways, call)
+      }
+    }
+
+    invariant counts.total() == (filter.table.size - _rest.size()) * 2 * (highest + 1)
+
     sweep(filter, token, 0, highest, edit counts, edit ways)
     sweep(filter, token, alternate_abi_bit, alternate_abi_bit + highest, edit counts, edit ways)
   }
@@ -41,10 +82,46 @@ fn sweep(
   edit counts: Counts,
   edit ways: List<Way>,
 ) {
+  require first <= last
+  proved require every way in ways { way.is_real(filter) }
+  claim every way in ways { way.is_real(filter) }
+  claim every call: Call {
+    if has_call(old ways, call) { has_call(ways, call) }
+  }
+
+  claim every call: Call {
+    if call.token == token
+        and first <= call.number <= last
+        and routine_of(filter.table, call) is not none {
+      has_call(ways, call)
+    }
+  }
+
+  claim counts.total() == (old counts).total() + last + 1 - first
+
   architecture = filter.table.get(token) else panic("only declared tokens are scanned")
   var verdict = filter.evaluate(Call { token, number: first })
   var end_of_run = filter.end_of_run(Call { token, number: first })
   for number in first..last + 1 {
+    invariant every later: RawNumber {
+      if number <= later <= end_of_run { filter.evaluate(Call { token, number: later }) == verdict }
+    }
+
+    invariant every way in ways { way.is_real(filter) }
+    invariant every call: Call {
+      if has_call(old ways, call) { has_call(ways, call) }
+    }
+
+    invariant every call: Call {
+      if call.token == token
+          and first <= call.number < number
+          and routine_of(filter.table, call) is not none {
+        has_call(ways, call)
+      }
+    }
+
+    invariant counts.total() == (old counts).total() + number - first
+
     if number > end_of_run {
       verdict = filter.evaluate(Call { token, number })
       end_of_run = filter.end_of_run(Call { token, number })
@@ -62,16 +139,53 @@ fn sweep(
   }
 }
 
+spec fn Gap.is_among(self, ways: [Way]) -> Bool {
+  ways.has(Way {
+    call: @allowed,
+    routine: @routine,
+    verdict: Verdict { action: :allow, reason: @allowed_by },
+  })
+    and ways.has(Way {
+      call: @denied,
+      routine: @routine,
+      verdict: Verdict { action: :deny, reason: @denied_by },
+    })
+}
+
 fn gaps_among(ways: [Way]) -> List<Gap> {
+  claim every gap in result { gap.is_among(ways) }
+  claim every allowed in ways, denied in ways {
+    if allowed.routine == denied.routine
+        and allowed.verdict.action is :allow
+        and denied.verdict.action is :deny {
+      any gap in result { gap.allowed == allowed.call }
+    }
+  }
+
   var first_denied = Map<Routine, Way>()
-  for way in ways {
+  for index, way in ways {
+    invariant every routine, denied in first_denied {
+      ways.has(denied) and denied.routine == routine and denied.verdict.action is :deny
+    }
+
+    invariant every done in ways[..index] {
+      if done.verdict.action is :deny { first_denied.has(done.routine) }
+    }
+
     if way.verdict.action is :deny and not first_denied.has(way.routine) {
       first_denied[way.routine] = way
     }
   }
 
   var gaps = List<Gap>()
-  for way in ways {
+  for index, way in ways {
+    invariant every gap in gaps { gap.is_among(ways) }
+    invariant every done in ways[..index] {
+      if done.verdict.action is :allow and first_denied.has(done.routine) {
+        any gap in gaps { gap.allowed == done.call }
+      }
+    }
+
     if way.verdict.action is not :allow { continue }
     denied = first_denied.get(way.routine) else continue
     gaps.push(Gap {

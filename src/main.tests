@@ -1,19 +1,24 @@
-// These tests run the real server on a simulated network, disk and clock.
-import server/scenarios { TestClient, anonymous, as_user, kill, start, stored_rows }
+// Tests that find every route by themselves, including any that's added later.
+import server/access_test { Customer }
+import server/request_search
+import server/scenarios
+import ./scenes { create_team, sign_up }
 
-fn with_server(scenario: fn()) { scenarios.run(main, scenario) }
+with scenarios
 
-fn sign_up(name: Str) -> TestClient {
-  as_user(name).with_login(anonymous().post("/join", "name={name}&password={name}+password", :form))
+fn with_server(scene: fn()) { scenarios.run(main, scene) }
+
+fn set_up_customer(name: Str) -> Customer {
+  founder = sign_up(name).client
+  _ = create_team(founder, "{name} builds")
+  Customer { people: [founder] }
 }
 
-test "a team is made by someone who has signed in, and survives a crash" with scenarios {
-  with_server(() => {
-    expect anonymous().post("/teams", `{"name":"Builds"}`).status() == 401
-    expect sign_up("ann").post("/teams", `{"name":"Builds"}`).status() == 201
+test "each route keeps teams apart" {
+  set_time_limit(5m)
+  access_test.run(with_server, set_up_customer)
+}
 
-    kill()
-    start([])
-    expect stored_rows("teams").size == 1
-  })
+test "no sequence of requests breaks a rule or panics" (seed: request_search.Seed) {
+  request_search.run(with_server, seed, set_up_customer)
 }

@@ -3,24 +3,97 @@ import server/private_rows { Private }
 import server/saved_state { Tx }
 import server/store
 
+const max_teams_per_member = 20
+const max_members_per_team = 500
+
 pub type TeamName = Text where 1 <= it.char_count() <= 100
 
 pub data Team { name: TeamName }
+pub data Membership { joined_at: Moment }
+
+pub data MembershipIndexes { member: store.Index<Text> }
+
+pub MembershipIndexes is store.Indexes<(Text, Text), Private<Membership>> {
+  fn add_keys(edit self, key: (Text, Text), _row: Private<Membership>) { @member.add(key.1) }
+}
 
 // Each `Private` row is owned by its team, and can only be read through access.stet.
-pub type State { pub teams: store.Table<Text, Private<Team>> = store.Table() }
+pub type State {
+  pub teams: store.Table<Text, Private<Team>> = store.Table(),
+
+  // The key is the team's id and the member's.
+  pub memberships: store.Table<(
+    Text,
+    Text,
+  ), Private<Membership>, store.InMemory, MembershipIndexes> = store.Table(),
+}
+
 pub State is store.Tables
 
 pub const database = saved_state.Database<State>.new()
+
+pub fn State.has_member(self, team: Str, member: Str) -> Bool { @memberships.has((team, member)) }
+
+pub fn State.teams_of(self, member: Str) -> List<Text> {
+  @memberships.all_with_key(it => it.member, member).keys().map(key => key.0)
+}
+
+pub fn State.add_member(edit self, tx: Tx, team: Str, member: Str) {
+  if @has_member(team, member) { return }
+  @memberships.insert((team, member), Private(team, Membership { joined_at: tx.now }))
+}
+
+// A team is deleted with its last member, since nobody could manage it any more.
+pub fn State.remove_member(edit self, team: Str, member: Str) {
+  State { teams: _, memberships: _ } = self  // A new table won't compile until it's listed here.
+  @memberships.remove((team, member))
+  if @memberships.count_under(team) > 0 { return }
+  @teams.remove(team)
+}
+
+// The library calls this as the member whose account was deleted.
+pub fn State.leave_all_teams(edit self, edit tx: Tx, _member: Str) {
+  for team in @teams_of(tx.user_id) { @remove_member(team, tx.user_id) }
+}
+
+fn belongs_to<T>(row: Private<T>?, team: Str) -> Bool { row is none or row?.owner == team }
 
 pub State is saved_state.Stored {
   keeps_members = true
 
   fn rules(before: State, after: State, edit tx: Tx) {
-    // A new table won't compile until it's listed here.
-    State { teams } = after
+    State { teams, memberships } = after  // A new table won't compile until it's listed here.
 
-    true_owner = teams.all_changes(before.teams, (id, _, row) => row is none or row?.owner == id)
+    true_owner = teams.all_changes(before.teams, (team, _, row) => belongs_to(row, team))
+      and memberships.all_changes(before.memberships, ((team, _), _, row) => belongs_to(row, team))
     tx.guard_rule("a row belongs to the team in its key", true_owner)
+
+    by_member = teams.all_changes(before.teams, (team, _, _) => may_manage(before, after, tx, team))
+      and memberships.all_changes(before.memberships, ((team, _), _, _) => {
+        may_manage(before, after, tx, team)
+      })
+
+    tx.guard_rule("only its members can change a team", by_member)
+
+    few_teams = memberships.all_changes(before.memberships, ((_, member), _, row) => {
+      row is none or memberships.count_by(it => it.member, member) <= max_teams_per_member
+    })
+
+    tx.guard_rule("teams per member", few_teams, message: "A member can be in at most 20 teams.")
+
+    few_members = memberships.all_changes(before.memberships, ((team, _), _, row) => {
+      row is none or memberships.count_under(team) <= max_members_per_team
+    })
+
+    tx.guard_rule("members per team", few_members, message: "A team can have at most 500 members.")
+  }
+}
+
+// A new team has no members yet, so it's judged by those that it starts with.
+fn may_manage(before: State, after: State, tx: Tx, team: Str) -> Bool {
+  if before.teams.has(team) {
+    before.has_member(team, tx.user_id)
+  } else {
+    after.has_member(team, tx.user_id)
   }
 }

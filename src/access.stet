@@ -1,0 +1,25 @@
+// Who may see a team's rows. Handlers look inside rows only through these functions.
+import error
+import server/http { SignedIn }
+import server/private_rows { Private, Reader }
+import ./state { State }
+
+// Someone who has been let into one team. The field is private, so a handler can't read without
+// one.
+pub check Viewer { reader: Reader }
+
+// An outsider gets 404, as if the team didn't exist.
+pub fn viewer_for(state: State, caller: SignedIn<Text>, team: Str) -> Viewer {
+  claim succeeds == state.has_member(team, caller.id)
+  claim if succeeds { result.reader.owner == team }
+
+  if not state.has_member(team, caller.id) { fail error.not_found() }
+  Viewer { reader: private_rows.read_as(team) }
+}
+
+// Returns none if the row is another team's.
+pub fn Viewer.open<T>(self, row: Private<T>) -> read T? {
+  claim (result is not none) == (row.owner == @reader.owner)
+
+  row.read(@reader)
+}

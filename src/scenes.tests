@@ -1,0 +1,15 @@
+// Steps that the scenes share. A scene runs the real server on a simulated network, disk and clock.
+import json
+import server/scenarios { TestClient, anonymous, as_user }
+
+pub data Person { id: Text, client: TestClient }
+
+pub fn sign_up(name: Str) -> Person {
+  joined = anonymous().post("/join", "name={name}&password={name}+password", :form)
+  Person { id: joined.text_at("id"), client: as_user(name).with_login(joined) }
+}
+
+// Returns the new team's path.
+pub fn create_team(founder: TestClient, name: Str = "Builds") -> Text {
+  "/teams/{founder.post("/teams", json.object().put("name", name).finish()).text_at("id")}"
+}

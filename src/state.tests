@@ -1,0 +1,39 @@
+// These tests break each rule in `State.rules` on purpose, which the routes never do.
+
+fn add_team(edit state: State, team: Str, founder: Str) {
+  state.teams.insert(team, Private(team, Team { name: "Builds" }))
+  join(edit state, team, founder)
+}
+
+fn join(edit state: State, team: Str, member: Str) {
+  state.add_member(saved_state.fake_tx(member, Moment.epoch()), team, member)
+}
+
+// Returns whether the rules let `user_id` make this edit, when Ann is alone in the team "red".
+fn is_allowed(user_id: Str, make_edit: fn(edit State)) -> Bool {
+  var before = State {}
+  add_team(edit before, "red", "ann")
+  var after = copy before, tx = saved_state.fake_tx(user_id, Moment.epoch())
+  make_edit(edit after)
+  saved_state.run_rules(before, after, edit tx)
+  tx.broken_rule is none
+}
+
+test "a row belongs to the team in its key" {
+  expect not is_allowed("ann", state => state.teams.put("red", Private("blue", Team { name: "a" })))
+}
+
+test "only its members can change a team" {
+  expect is_allowed("ann", state => join(edit state, "red", "bo"))
+  expect is_allowed("bo", state => add_team(edit state, "blue", "bo"))
+  expect not is_allowed("bo", state => add_team(edit state, "blue", "ann"))
+  expect not is_allowed(each("bo", ""), state => join(edit state, "red", "bo"))
+  expect not is_allowed(each("bo", ""), state => state.remove_member("red", "ann"))
+}
+
+test "a member is in at most 20 teams, and a team has at most 500 members" {
+  expect is_allowed("ann", state => for i in 1..20 { add_team(edit state, "{i}", "ann") })
+  expect not is_allowed("ann", state => for i in 1..21 { add_team(edit state, "{i}", "ann") })
+  expect is_allowed("ann", state => for i in 1..500 { join(edit state, "red", "{i}") })
+  expect not is_allowed("ann", state => for i in 1..501 { join(edit state, "red", "{i}") })
+}

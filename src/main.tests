@@ -2,7 +2,7 @@
 import server/access_test { Customer }
 import server/request_search
 import server/scenarios
-import ./scenes { create_team, sign_up }
+import ./scenes { add_teammate, create_team, sign_up }
 
 with scenarios
 
@@ -10,13 +10,21 @@ fn with_server(scene: fn()) { scenarios.run(main, scene) }
 
 fn set_up_customer(name: Str) -> Customer {
   founder = sign_up(name).client
-  _ = create_team(founder, "{name} builds")
-  Customer { people: [founder] }
+  team = create_team(founder, "{name} builds")
+  spare = add_teammate(founder, team, "{name}-spare")
+  Customer {
+    people: [founder],
+    leavers: [(spare.client, founder.new_request("DELETE", "{team}/members/{spare.id}", ""))],
+  }
 }
 
 test "each route keeps teams apart" {
   set_time_limit(5m)
-  access_test.run(with_server, set_up_customer)
+
+  // An invitation is meant to let in whoever is given it.
+  access_test.run(with_server, set_up_customer, [
+    :shared_input("POST /teams/:team/members", "code"),
+  ])
 }
 
 test "no sequence of requests breaks a rule or panics" (seed: request_search.Seed) {

@@ -13,3 +13,14 @@ pub fn sign_up(name: Str) -> Person {
 pub fn create_team(founder: TestClient, name: Str = "Builds") -> Text {
   "/teams/{founder.post("/teams", json.object().put("name", name).finish()).text_at("id")}"
 }
+
+// Returns the body that accepts the new invitation.
+pub fn invite(inviter: TestClient, team: Str) -> Text {
+  json.object().put("code", inviter.post("{team}/invitations", "").text_at("code")).finish()
+}
+
+pub fn add_teammate(inviter: TestClient, team: Str, name: Str) -> Person {
+  newcomer = sign_up(name)
+  expect newcomer.client.post("{team}/members", invite(inviter, team)).status() == 204
+  newcomer
+}

@@ -5,11 +5,13 @@ import server/store
 
 const max_teams_per_member = 20
 const max_members_per_team = 500
+const max_invitations_per_team = 500
 
 pub type TeamName = Text where 1 <= it.char_count() <= 100
 
 pub data Team { name: TeamName }
 pub data Membership { joined_at: Moment }
+pub data Invitation { expires_at: Moment }
 
 pub data MembershipIndexes { member: store.Index<Text> }
 
@@ -26,6 +28,9 @@ pub type State {
     Text,
     Text,
   ), Private<Membership>, store.InMemory, MembershipIndexes> = store.Table(),
+
+  // The key is the team's id and the hash of the code. No route shows these rows.
+  pub invitations: store.Table<(Text, [u8; 32]), Invitation> = store.Table(),
 }
 
 pub State is store.Tables
@@ -43,10 +48,20 @@ pub fn State.add_member(edit self, tx: Tx, team: Str, member: Str) {
   @memberships.insert((team, member), Private(team, Membership { joined_at: tx.now }))
 }
 
-// A team is deleted with its last member, since nobody could manage it any more.
+pub fn State.remove_expired_invitations(edit self, team: Str, now: Moment) {
+  for (key, invitation) in @invitations.all().under(team).to_list() {
+    if invitation.expires_at <= now { @invitations.remove(key) }
+  }
+}
+
+// The team's open invitations end too, since the member may know a code that would let them back
+// in. A team is deleted with its last member, as nobody could manage it any more.
 pub fn State.remove_member(edit self, team: Str, member: Str) {
-  State { teams: _, memberships: _ } = self  // A new table won't compile until it's listed here.
+  // A new table won't compile until it's listed here.
+  State { teams: _, memberships: _, invitations: _ } = self
+
   @memberships.remove((team, member))
+  _ = @invitations.remove_range(:under(team))
   if @memberships.count_under(team) > 0 { return }
   @teams.remove(team)
 }
@@ -62,18 +77,23 @@ pub State is saved_state.Stored {
   keeps_members = true
 
   fn rules(before: State, after: State, edit tx: Tx) {
-    State { teams, memberships } = after  // A new table won't compile until it's listed here.
+    // A new table won't compile until it's listed here.
+    State { teams, memberships, invitations } = after
 
     true_owner = teams.all_changes(before.teams, (team, _, row) => belongs_to(row, team))
       and memberships.all_changes(before.memberships, ((team, _), _, row) => belongs_to(row, team))
     tx.guard_rule("a row belongs to the team in its key", true_owner)
 
     by_member = teams.all_changes(before.teams, (team, _, _) => may_manage(before, after, tx, team))
-      and memberships.all_changes(before.memberships, ((team, _), _, _) => {
+      and memberships.all_changes(before.memberships, ((team, member), _, row) => {
         may_manage(before, after, tx, team)
+          or (row is not none and member == tx.user_id and uses_invitation(before, after, team))
+      })
+      and invitations.all_changes(before.invitations, ((team, _), _, row) => {
+        may_manage(before, after, tx, team) or (row is none and after.has_member(team, tx.user_id))
       })
 
-    tx.guard_rule("only its members can change a team", by_member)
+    tx.guard_rule("only its members can change a team, or invite others to", by_member)
 
     few_teams = memberships.all_changes(before.memberships, ((_, member), _, row) => {
       row is none or memberships.count_by(it => it.member, member) <= max_teams_per_member
@@ -86,6 +106,16 @@ pub State is saved_state.Stored {
     })
 
     tx.guard_rule("members per team", few_members, message: "A team can have at most 500 members.")
+
+    few_invitations = invitations.all_changes(before.invitations, ((team, _), _, row) => {
+      row is none or invitations.count_under(team) <= max_invitations_per_team
+    })
+
+    tx.guard_rule(
+      "invitations per team",
+      few_invitations,
+      message: "A team can have at most 500 open invitations.",
+    )
   }
 }
 
@@ -96,4 +126,8 @@ fn may_manage(before: State, after: State, tx: Tx, team: Str) -> Bool {
   } else {
     after.has_member(team, tx.user_id)
   }
+}
+
+fn uses_invitation(before: State, after: State, team: Str) -> Bool {
+  after.invitations.count_under(team) < before.invitations.count_under(team)
 }

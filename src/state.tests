@@ -1,4 +1,5 @@
 // These tests break each rule in `State.rules` on purpose, which the routes never do.
+import sha256
 
 fn add_team(edit state: State, team: Str, founder: Str) {
   state.teams.insert(team, Private(team, Team { name: "Builds" }))
@@ -36,4 +37,17 @@ test "a member is in at most 20 teams, and a team has at most 500 members" {
   expect not is_allowed("ann", state => for i in 1..21 { add_team(edit state, "{i}", "ann") })
   expect is_allowed("ann", state => for i in 1..500 { join(edit state, "red", "{i}") })
   expect not is_allowed("ann", state => for i in 1..501 { join(edit state, "red", "{i}") })
+}
+
+test "only a member can invite, and a team has at most 500 open invitations" {
+  expect is_allowed("ann", state => add_invitations(edit state, 500))
+  expect not is_allowed("ann", state => add_invitations(edit state, 501))
+  expect not is_allowed("bo", state => add_invitations(edit state, 1))
+}
+
+fn add_invitations(edit state: State, count: Int) {
+  for i in 0..count {
+    invitation = Invitation { expires_at: Moment.epoch() }
+    state.invitations.insert(("red", sha256.sha256("{i}")), invitation)
+  }
 }

@@ -1,6 +1,7 @@
+import tasks
 import server/scenarios { anonymous, kill, start, stored_rows, wait }
 import ./main
-import ./scenes { create_team, sign_up }
+import ./scenes { add_teammate, create_team, sign_up }
 
 with scenarios
 
@@ -31,9 +32,25 @@ test "only its members see a team, and it's deleted when the last one leaves" {
 test "deleting an account deletes the teams that have nobody else" {
   scenarios.run(main.main, () => {
     ann = sign_up("ann").client
-    _ = create_team(ann)
+    _ = create_team(ann, "Alone")
+    bo = add_teammate(ann, create_team(ann, "Shared"), "bo").client
     expect ann.delete("/me").status() == 204
     wait(10s)
-    expect stored_rows("teams").is_empty() and stored_rows("memberships").is_empty()
+    expect stored_rows("teams").size == 1 and stored_rows("memberships").size == 1
+    expect bo.get("/teams").text_at("teams.0.name") == "Shared"
+  })
+}
+
+test "when two members remove each other at once, one of them stays" {
+  scenarios.run(main.main, () => {
+    ann = sign_up("ann")
+    team = create_team(ann.client)
+    people = [ann, add_teammate(ann.client, team, "bo")]
+    statuses = simulate(only: [], () => {
+      tasks.map_index(2, i => people[i].client.delete("{team}/members/{people[1 - i].id}").status())
+    })
+
+    expect statuses.has(204) and statuses.has(404)
+    expect stored_rows("memberships").size == 1
   })
 }

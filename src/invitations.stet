@@ -1,0 +1,45 @@
+// Joining a team takes a member's invitation and the newcomer's own request, so nobody can be put
+// in a team against their will.
+import error
+import json { Json }
+import sha256
+import uuid
+import server/http { Created, Reply, Request, Response, SignedIn }
+import server/verbs { Verbs }
+import ./access
+import ./state { database, Invitation }
+
+const lifetime = 168h
+
+pub fn add_routes(edit router: http.Router<Text>) {
+  router.write("POST /teams/:team/invitations", invite)
+  router.write("POST /teams/:team/members", accept)
+}
+
+data InvitationResponse is Json { code: Text, expires_at: Moment }
+
+fn invite(caller: SignedIn<Text>, request: Request, team: Str) -> Response {
+  database.write(request, caller, (state, tx) => {
+    _ = access.viewer_for(state, caller, team)
+    state.remove_expired_invitations(team, tx.now)
+
+    code = "{uuid.v4(Random.bytes(16))}"
+    expires_at = tx.now + lifetime
+    state.invitations.insert((team, sha256.sha256(code)), Invitation { expires_at })
+    tx.mark_response_secret()
+    Created(InvitationResponse { code, expires_at }).respond()
+  })
+}
+
+data Acceptance is Json { code: Text }
+
+fn accept(caller: SignedIn<Text>, request: Request, team: Str, sent: Acceptance) -> Response {
+  database.write(request, caller, (state, tx) => {
+    hash = sha256.sha256(sent.code)
+    invitation = error.found(state.invitations.get((team, hash)))
+    if invitation.expires_at <= tx.now { fail error.not_found() }
+    state.invitations.remove((team, hash))
+    state.add_member(tx, team, tx.user_id)
+    http.empty(204)
+  })
+}

@@ -1,0 +1,46 @@
+import tasks
+import server/scenarios { day, move_clock }
+import ./main
+import ./scenes { add_teammate, create_team, sign_up }
+
+with scenarios
+
+test "an invitation lets one person in, even if two try it at once" {
+  scenarios.run(main.main, () => {
+    ann = sign_up("ann").client
+    team = create_team(ann)
+    (invitation, guests) = (scenes.invite(ann, team), [sign_up("bo"), sign_up("cy")])
+    statuses = simulate(only: [], () => {
+      tasks.map(guests, guest => guest.client.post("{team}/members", invitation).status())
+    })
+
+    expect statuses.has(204) and statuses.has(404)
+    expect ann.get("{team}/members").int_at("members.size") == 2
+  })
+}
+
+test "an invitation works only for its own team, and for a week" {
+  scenarios.run(main.main, () => {
+    (ann, bo) = (sign_up("ann").client, sign_up("bo").client)
+    (team, other) = (create_team(ann), create_team(ann))
+    (first, second) = (scenes.invite(ann, team), scenes.invite(ann, other))
+    expect bo.post("{other}/members", first).status() == 404
+
+    move_clock(day * 7 - 1m)
+    expect bo.post("{team}/members", first).status() == 204
+    move_clock(1m)
+    expect bo.post("{other}/members", second).status() == 404
+  })
+}
+
+test "a removed member can't get back in with an invitation that was open" {
+  scenarios.run(main.main, () => {
+    ann = sign_up("ann").client
+    team = create_team(ann)
+    bo = add_teammate(ann, team, "bo")
+    spare = scenes.invite(each(ann, bo.client), team)
+    expect ann.delete("{team}/members/{bo.id}").status() == 204
+    expect bo.client.post("{team}/members", spare).status() == 404
+    expect bo.client.get("{team}/members").status() == 404
+  })
+}

@@ -2,7 +2,7 @@
 import error
 import server/http { SignedIn }
 import server/private_rows { Private, Reader }
-import ./state { State }
+import ./state { State, Submission }
 
 // Someone who has been let into one team. The field is private, so a handler can't read without
 // one.
@@ -22,4 +22,9 @@ pub fn Viewer.open<T>(self, row: Private<T>) -> read T? {
   claim (result is not none) == (row.owner == @reader.owner)
 
   row.read(@reader)
+}
+
+pub fn Viewer.submission(self, state: State, name: Str) -> Submission {
+  row = error.found(state.filters.get((@reader.owner, name)))
+  error.found(row.read(@reader))
 }

@@ -79,3 +79,14 @@ pub fn Filter.end_of_run(self, call: Call) -> RawNumber {
 
   end
 }
+
+// Returns the tokens that rules name and the table doesn't. Those rules have no effect, which is
+// worth telling the team, since a misspelled rule denies nothing and so leaves no gap to find.
+pub fn Filter.undeclared_tokens(self) -> List<Text> {
+  var tokens = Set<Text>()
+  for rule in @rules {
+    if not @table.has(rule.token) { tokens.add(rule.token) }
+  }
+
+  tokens.keys()
+}

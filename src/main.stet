@@ -12,6 +12,7 @@ import server/private_rows
 import server/saved_state
 import ./access
 import ./accounts
+import ./filters
 import ./invitations
 import ./state { database }
 import ./teams
@@ -23,6 +24,7 @@ fn add_routes(edit router: http.Router<Text>) {
   accounts.add_routes(edit router)
   teams.add_routes(edit router)
   invitations.add_routes(edit router)
+  filters.add_routes(edit router)
   router.health("/healthz", () => true)
 }
 

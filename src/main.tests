@@ -2,6 +2,8 @@
 import server/access_test { Customer }
 import server/request_search
 import server/scenarios
+import server/two_worlds
+import ./samples { filter_json, rule_json }
 import ./scenes { add_teammate, create_team, sign_up }
 
 with scenarios
@@ -12,6 +14,8 @@ fn set_up_customer(name: Str) -> Customer {
   founder = sign_up(name).client
   team = create_team(founder, "{name} builds")
   spare = add_teammate(founder, team, "{name}-spare")
+  rules = [rule_json("x86_64", 59, 59, "deny"), rule_json("{name}-token", 0, 9, "allow")]
+  _ = founder.put("{team}/filters/{name}-sandbox", filter_json("allow", rules))
   Customer {
     people: [founder],
     leavers: [(spare.client, founder.new_request("DELETE", "{team}/members/{spare.id}", ""))],
@@ -29,4 +33,14 @@ test "each route keeps teams apart" {
 
 test "no sequence of requests breaks a rule or panics" (seed: request_search.Seed) {
   request_search.run(with_server, seed, set_up_customer)
+}
+
+test "nobody else can tell that a team has a filter" {
+  two_worlds.run(with_server, worlds => {
+    (ann, bo) = (sign_up("ann").client, set_up_customer("bo").people[0])
+    team = create_team(ann)
+    _ = worlds.secretly(owner: ann, outsiders: [bo, scenarios.anonymous()], () => {
+      ann.put("{team}/filters/ci", filter_json("allow", []))
+    })
+  })
 }

@@ -2,16 +2,22 @@
 import server/private_rows { Private }
 import server/saved_state { Tx }
 import server/store
+import ./filter { Filter }
 
 const max_teams_per_member = 20
 const max_members_per_team = 500
 const max_invitations_per_team = 500
+const max_filters_per_team = 100
 
 pub type TeamName = Text where 1 <= it.char_count() <= 100
+pub type FilterName = Text where 1 <= it.char_count() <= 100
 
 pub data Team { name: TeamName }
 pub data Membership { joined_at: Moment }
 pub data Invitation { expires_at: Moment }
+
+// A filter as it was last submitted. Each submission has a new `scan_id`.
+pub data Submission { scan_id: Text, submitted_at: Moment, filter: Frozen<Filter> }
 
 pub data MembershipIndexes { member: store.Index<Text> }
 
@@ -31,6 +37,9 @@ pub type State {
 
   // The key is the team's id and the hash of the code. No route shows these rows.
   pub invitations: store.Table<(Text, [u8; 32]), Invitation> = store.Table(),
+
+  // The key is the team's id and the filter's name.
+  pub filters: store.Table<(Text, Text), Private<Submission>> = store.Table(),
 }
 
 pub State is store.Tables
@@ -58,12 +67,13 @@ pub fn State.remove_expired_invitations(edit self, team: Str, now: Moment) {
 // in. A team is deleted with its last member, as nobody could manage it any more.
 pub fn State.remove_member(edit self, team: Str, member: Str) {
   // A new table won't compile until it's listed here.
-  State { teams: _, memberships: _, invitations: _ } = self
+  State { teams: _, memberships: _, invitations: _, filters: _ } = self
 
   @memberships.remove((team, member))
   _ = @invitations.remove_range(:under(team))
   if @memberships.count_under(team) > 0 { return }
   @teams.remove(team)
+  _ = @filters.remove_range(:under(team))
 }
 
 // The library calls this as the member whose account was deleted.
@@ -78,10 +88,11 @@ pub State is saved_state.Stored {
 
   fn rules(before: State, after: State, edit tx: Tx) {
     // A new table won't compile until it's listed here.
-    State { teams, memberships, invitations } = after
+    State { teams, memberships, invitations, filters } = after
 
     true_owner = teams.all_changes(before.teams, (team, _, row) => belongs_to(row, team))
       and memberships.all_changes(before.memberships, ((team, _), _, row) => belongs_to(row, team))
+      and filters.all_changes(before.filters, ((team, _), _, row) => belongs_to(row, team))
     tx.guard_rule("a row belongs to the team in its key", true_owner)
 
     by_member = teams.all_changes(before.teams, (team, _, _) => may_manage(before, after, tx, team))
@@ -94,6 +105,12 @@ pub State is saved_state.Stored {
       })
 
     tx.guard_rule("only its members can change a team, or invite others to", by_member)
+
+    own_filters = filters.all_changes(before.filters, ((team, _), _, _) => {
+      before.has_member(team, tx.user_id)
+    })
+
+    tx.guard_rule("only a team can change its filters", own_filters)
 
     few_teams = memberships.all_changes(before.memberships, ((_, member), _, row) => {
       row is none or memberships.count_by(it => it.member, member) <= max_teams_per_member
@@ -116,6 +133,12 @@ pub State is saved_state.Stored {
       few_invitations,
       message: "A team can have at most 500 open invitations.",
     )
+
+    few_filters = filters.all_changes(before.filters, ((team, _), _, row) => {
+      row is none or filters.count_under(team) <= max_filters_per_team
+    })
+
+    tx.guard_rule("filters per team", few_filters, message: "A team can have at most 100 filters.")
   }
 }
 

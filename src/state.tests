@@ -1,5 +1,6 @@
 // These tests break each rule in `State.rules` on purpose, which the routes never do.
 import sha256
+import ./samples { sample_filter }
 
 fn add_team(edit state: State, team: Str, founder: Str) {
   state.teams.insert(team, Private(team, Team { name: "Builds" }))
@@ -22,6 +23,10 @@ fn is_allowed(user_id: Str, make_edit: fn(edit State)) -> Bool {
 
 test "a row belongs to the team in its key" {
   expect not is_allowed("ann", state => state.teams.put("red", Private("blue", Team { name: "a" })))
+  expect not is_allowed(
+    "ann",
+    state => state.filters.put(("red", "a"), Private("blue", submission())),
+  )
 }
 
 test "only its members can change a team" {
@@ -50,4 +55,24 @@ fn add_invitations(edit state: State, count: Int) {
     invitation = Invitation { expires_at: Moment.epoch() }
     state.invitations.insert(("red", sha256.sha256("{i}")), invitation)
   }
+}
+
+fn submission() -> Submission {
+  Submission {
+    scan_id: "1",
+    submitted_at: Moment.epoch(),
+    filter: Frozen.of(sample_filter("allow", [])),
+  }
+}
+
+fn add_filters(edit state: State, count: Int) {
+  for i in 0..count {
+    state.filters.put(("red", "{i}"), Private("red", submission()))
+  }
+}
+
+test "only a team can change its filters, and it has at most 100" {
+  expect is_allowed("ann", state => add_filters(edit state, 100))
+  expect not is_allowed("ann", state => add_filters(edit state, 101))
+  expect not is_allowed(each("bo", ""), state => add_filters(edit state, 1))
 }

@@ -1,0 +1,82 @@
+// The routes for a team's filters.
+import json { Json }
+import server/http { Accepted, Reply, Request, Response, SignedIn }
+import server/private_rows { Private }
+import server/verbs { Verbs }
+import ./access
+import ./filter { Filter }
+import ./state { database, FilterName, Submission }
+
+pub fn add_routes(edit router: http.Router<Text>) {
+  router.read("GET /teams/:team/filters", list)
+  router.read("GET /teams/:team/filters/:name", show)
+  router.read("GET /teams/:team/filters/:name/source", show_source)
+  router.write("DELETE /teams/:team/filters/:name", delete)
+
+  router.with(http.Options { max_body: 2_000_000, cpu: 1s }, group => {
+    group.write("PUT /teams/:team/filters/:name", submit)
+  })
+}
+
+data Summary is Json { name: Text, scan: Text, submitted_at: Moment, undeclared_tokens: List<Text> }
+
+fn summarize(name: Str, submission: Submission) -> Summary {
+  Summary {
+    name,
+    scan: submission.scan_id,
+    submitted_at: submission.submitted_at,
+    undeclared_tokens: submission.filter.undeclared_tokens(),
+  }
+}
+
+// This replaces any filter of the same name, so a build script doesn't have to remember an id.
+fn submit(
+  caller: SignedIn<Text>,
+  request: Request,
+  team: Str,
+  name: FilterName,
+  filter: Filter,
+) -> Response {
+  database.write(request, caller, (state, tx) => {
+    _ = access.viewer_for(state, caller, team)
+    submission = Submission {
+      scan_id: tx.new_id(),
+      submitted_at: tx.now,
+      filter: Frozen.of(filter),
+    }
+
+    state.filters.put((team, name), Private(team, submission))
+    Accepted(summarize(name, submission)).respond()
+  })
+}
+
+data FiltersResponse is Json { filters: List<Summary> }
+
+fn list(caller: SignedIn<Text>, request: Request, team: Str) -> FiltersResponse {
+  database.read(request, state => {
+    viewer = access.viewer_for(state, caller, team)
+    names = state.filters.all().under(team).keys().map(key => key.1)
+    FiltersResponse { filters: names.map(name => summarize(name, viewer.submission(state, name))) }
+  })
+}
+
+fn show(caller: SignedIn<Text>, request: Request, team: Str, name: FilterName) -> Summary {
+  database.read(request, state => {
+    summarize(name, access.viewer_for(state, caller, team).submission(state, name))
+  })
+}
+
+fn show_source(caller: SignedIn<Text>, request: Request, team: Str, name: FilterName) -> Response {
+  database.read(request, state => {
+    submission = access.viewer_for(state, caller, team).submission(state, name)
+    http.json(200, json.encode(submission.filter))
+  })
+}
+
+fn delete(caller: SignedIn<Text>, request: Request, team: Str, name: FilterName) -> Response {
+  database.write(request, caller, (state, _) => {
+    _ = access.viewer_for(state, caller, team).submission(state, name)
+    state.filters.remove((team, name))
+    http.empty(204)
+  })
+}

@@ -28,3 +28,15 @@ pub fn Viewer.submission(self, state: State, name: Str) -> Submission {
   row = error.found(state.filters.get((@reader.owner, name)))
   error.found(row.read(@reader))
 }
+
+// Returns the submission that a background scan is for, unless it has been replaced, deleted or
+// already scanned.
+pub fn awaiting_scan(state: State, team: Str, name: Str, scan_id: Str) -> Submission? {
+  claim if result is some(submission) {
+    submission.scan_id == scan_id and submission.report is none
+  }
+
+  row = try state.filters.get((team, name))
+  submission = try row.read(private_rows.read_as(team))
+  if submission.scan_id == scan_id and submission.report is none { submission } else { none }
+}

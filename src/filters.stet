@@ -5,6 +5,8 @@ import server/private_rows { Private }
 import server/verbs { Verbs }
 import ./access
 import ./filter { Filter }
+import ./scan { Counts }
+import ./scanner { ScanJob }
 import ./state { database, FilterName, Submission }
 
 pub fn add_routes(edit router: http.Router<Text>) {
@@ -18,7 +20,17 @@ pub fn add_routes(edit router: http.Router<Text>) {
   })
 }
 
-data Summary is Json { name: Text, scan: Text, submitted_at: Moment, undeclared_tokens: List<Text> }
+type Status = pending | done
+data ScanResult { gaps: Int, max_number: Int, calls: Counts }
+
+data Summary is Json {
+  name: Text,
+  scan: Text,
+  submitted_at: Moment,
+  undeclared_tokens: List<Text>,
+  status: Status,
+  result: ScanResult?,
+}
 
 fn summarize(name: Str, submission: Submission) -> Summary {
   Summary {
@@ -26,6 +38,10 @@ fn summarize(name: Str, submission: Submission) -> Summary {
     scan: submission.scan_id,
     submitted_at: submission.submitted_at,
     undeclared_tokens: submission.filter.undeclared_tokens(),
+    status: if submission.report is none { :pending } else { :done },
+    result: submission.report.map(report => {
+      ScanResult { gaps: report.gaps.size, max_number: report.max_number, calls: report.counts }
+    }),
   }
 }
 
@@ -46,6 +62,7 @@ fn submit(
     }
 
     state.filters.put((team, name), Private(team, submission))
+    scanner.schedule(edit tx, ScanJob { team, name, scan_id: submission.scan_id })
     Accepted(summarize(name, submission)).respond()
   })
 }

@@ -14,17 +14,24 @@ import ./access
 import ./accounts
 import ./filters
 import ./invitations
+import ./scanner
 import ./state { database }
 import ./teams
 
-// A team's rows can only be read by those whom access.stet has let in.
-claim never uses private_rows.read_as except [access.viewer_for]
+// A team's rows can only be read by those whom access.stet has let in, by their scan, and by
+// the rules.
+claim never uses private_rows.read_as except [
+  access.viewer_for,
+  access.awaiting_scan,
+  state.State.rules,
+]
 
 fn add_routes(edit router: http.Router<Text>) {
   accounts.add_routes(edit router)
   teams.add_routes(edit router)
   invitations.add_routes(edit router)
   filters.add_routes(edit router)
+  scanner.add_background_work(edit router)
   router.health("/healthz", () => true)
 }
 
@@ -42,7 +49,7 @@ fn main() {
 
   // Check the settings first, since opening the data may upgrade it, and that can't be undone.
   http_config.validate(host)
-  with saved_state.Store = database.open() {
+  with saved_state.Store = database.open(), scanner.Workers = scanner.new_workers() {
     cores.each(config.core_count(port), _ => {
       http.serve(
         host,

@@ -16,6 +16,7 @@ fn set_up_customer(name: Str) -> Customer {
   spare = add_teammate(founder, team, "{name}-spare")
   rules = [rule_json("x86_64", 59, 59, "deny"), rule_json("{name}-token", 0, 9, "allow")]
   _ = founder.put("{team}/filters/{name}-sandbox", filter_json("allow", rules))
+  _ = scenes.scanned(founder, "{team}/filters/{name}-sandbox")
   Customer {
     people: [founder],
     leavers: [(spare.client, founder.new_request("DELETE", "{team}/members/{spare.id}", ""))],
@@ -32,10 +33,12 @@ test "each route keeps teams apart" {
 }
 
 test "no sequence of requests breaks a rule or panics" (seed: request_search.Seed) {
+  set_time_limit(5m)
   request_search.run(with_server, seed, set_up_customer)
 }
 
 test "nobody else can tell that a team has a filter" {
+  set_time_limit(5m)
   two_worlds.run(with_server, worlds => {
     (ann, bo) = (sign_up("ann").client, set_up_customer("bo").people[0])
     team = create_team(ann)

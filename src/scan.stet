@@ -1,5 +1,6 @@
 // Tries every call against a filter, to find the routines that it denies one way and allows
 // another.
+import json { Json }
 import ./call_table { Call, CallNumber, RawNumber, Routine, Token, alternate_abi_bit, routine_of }
 import ./filter { Filter, Reason, Verdict }
 
@@ -14,9 +15,9 @@ pub data Gap {
 }
 
 // How many of the scanned calls got each action, whether or not they reach a routine.
-pub data Counts { allowed: Int = 0, denied: Int = 0, trapped: Int = 0 }
+pub data Counts is Json { allowed: Int = 0, denied: Int = 0, trapped: Int = 0 }
 
-pub data Report { counts: Counts, gaps: List<Gap> }
+pub data Report { max_number: CallNumber, counts: Counts, gaps: List<Gap> }
 
 // A call that reaches a routine, and what the filter does with it.
 data Way { call: Call, routine: Routine, verdict: Verdict }
@@ -52,7 +53,8 @@ pub fn scan(filter: Filter) -> Report {
     }
   }
 
-  claim result.counts.total() == filter.table.size * 2 * (call_table.max_number(filter.table) + 1)
+  claim result.max_number == call_table.max_number(filter.table)
+  claim result.counts.total() == filter.table.size * 2 * (result.max_number + 1)
 
   highest = call_table.max_number(filter.table)
   var counts = Counts {}, ways = List<Way>()
@@ -70,7 +72,7 @@ pub fn scan(filter: Filter) -> Report {
     sweep(filter, token, alternate_abi_bit, alternate_abi_bit + highest, edit counts, edit ways)
   }
 
-  Report { counts, gaps: gaps_among(ways) }
+  Report { max_number: highest, counts, gaps: gaps_among(ways) }
 }
 
 // Counts each of a token's calls from `first` to `last`, and adds those that reach a routine.

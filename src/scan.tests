@@ -48,7 +48,7 @@ test "two numbers of one token can reach the same routine" {
 
 test "a table with no routines has no gaps" {
   filter = sample_filter("allow", [], `{"arm": {"alternate_abi": true, "routines": []}}`)
-  expect scan(filter) == Report { counts: Counts { allowed: 2 }, gaps: [] }
+  expect scan(filter) == Report { max_number: 0, counts: Counts { allowed: 2 }, gaps: [] }
 }
 
 // The model's world is small, so that rules and routines often overlap. The table declares x86 and

@@ -1,6 +1,6 @@
 // Steps that the scenes share. A scene runs the real server on a simulated network, disk and clock.
 import json
-import server/scenarios { TestClient, anonymous, as_user }
+import server/scenarios { Reply, TestClient, anonymous, as_user, becomes_true }
 
 pub data Person { id: Text, client: TestClient }
 
@@ -23,4 +23,10 @@ pub fn add_teammate(inviter: TestClient, team: Str, name: Str) -> Person {
   newcomer = sign_up(name)
   expect newcomer.client.post("{team}/members", invite(inviter, team)).status() == 204
   newcomer
+}
+
+// Waits for the scan of the filter at `path`, and returns its summary.
+pub fn scanned(client: TestClient, path: Str) -> Reply {
+  expect becomes_true(5m, () => client.get(path).text_at("status") == "done")
+  client.get(path)
 }

@@ -3,6 +3,7 @@ import server/private_rows { Private }
 import server/saved_state { Tx }
 import server/store
 import ./filter { Filter }
+import ./scan { Report }
 
 const max_teams_per_member = 20
 const max_members_per_team = 500
@@ -16,8 +17,14 @@ pub data Team { name: TeamName }
 pub data Membership { joined_at: Moment }
 pub data Invitation { expires_at: Moment }
 
-// A filter as it was last submitted. Each submission has a new `scan_id`.
-pub data Submission { scan_id: Text, submitted_at: Moment, filter: Frozen<Filter> }
+// A filter as it was last submitted. Each submission has a new `scan_id`, and no `report` until
+// that scan is done.
+pub data Submission {
+  scan_id: Text,
+  submitted_at: Moment,
+  filter: Frozen<Filter>,
+  report: Frozen<Report>? = none,
+}
 
 pub data MembershipIndexes { member: store.Index<Text> }
 
@@ -85,6 +92,7 @@ fn belongs_to<T>(row: Private<T>?, team: Str) -> Bool { row is none or row?.owne
 
 pub State is saved_state.Stored {
   keeps_members = true
+  keeps_jobs = true
 
   fn rules(before: State, after: State, edit tx: Tx) {
     // A new table won't compile until it's listed here.
@@ -106,11 +114,18 @@ pub State is saved_state.Stored {
 
     tx.guard_rule("only its members can change a team, or invite others to", by_member)
 
-    own_filters = filters.all_changes(before.filters, ((team, _), _, _) => {
-      before.has_member(team, tx.user_id)
+    own_filters = filters.all_changes(before.filters, ((team, _), old_row, new_row) => {
+      reader = private_rows.read_as(team)
+      match (old_row?.read(reader), new_row?.read(reader)) {
+        // Only a scan saves a report, and it changes nothing else. So a filter that's replaced
+        // can't keep its old gaps.
+        (some(was), some(now)) if now.report is not none => tx.user_id == ""
+          and was == Submission { ..now, report: none }
+        (_, now) => now?.report is none and before.has_member(team, tx.user_id)
+      }
     })
 
-    tx.guard_rule("only a team can change its filters", own_filters)
+    tx.guard_rule("only a team can change its filters, and only a scan their reports", own_filters)
 
     few_teams = memberships.all_changes(before.memberships, ((_, member), _, row) => {
       row is none or memberships.count_by(it => it.member, member) <= max_teams_per_member

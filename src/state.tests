@@ -13,8 +13,13 @@ fn join(edit state: State, team: Str, member: Str) {
 
 // Returns whether the rules let `user_id` make this edit, when Ann is alone in the team "red".
 fn is_allowed(user_id: Str, make_edit: fn(edit State)) -> Bool {
+  is_allowed_after(_ => {}, user_id, make_edit)
+}
+
+fn is_allowed_after(set_up: fn(edit State), user_id: Str, make_edit: fn(edit State)) -> Bool {
   var before = State {}
   add_team(edit before, "red", "ann")
+  set_up(edit before)
   var after = copy before, tx = saved_state.fake_tx(user_id, Moment.epoch())
   make_edit(edit after)
   saved_state.run_rules(before, after, edit tx)
@@ -75,4 +80,25 @@ test "only a team can change its filters, and it has at most 100" {
   expect is_allowed("ann", state => add_filters(edit state, 100))
   expect not is_allowed("ann", state => add_filters(edit state, 101))
   expect not is_allowed(each("bo", ""), state => add_filters(edit state, 1))
+}
+
+fn may_replace(user_id: Str, was: Submission, now: Submission) -> Bool {
+  is_allowed_after(
+    state => state.filters.put(("red", "ci"), Private("red", was)),
+    user_id,
+    state => state.filters.put(("red", "ci"), Private("red", now)),
+  )
+}
+
+test "only a scan saves a report, and a filter that's replaced loses it" {
+  pending = submission()
+  done = Submission { ..pending, report: Frozen.of(scan.scan(pending.filter)) }
+  changed = Submission { ..done, filter: Frozen.of(sample_filter("deny", [])) }
+  expect may_replace("", pending, done) and may_replace("ann", done, pending)
+  expect not may_replace("ann", pending, done) and not may_replace("", done, pending)
+  expect not may_replace(each("", "ann"), each(pending, done), changed)
+  expect not is_allowed(
+    each("", "ann"),
+    state => state.filters.put(("red", "ci"), Private("red", done)),
+  )
 }

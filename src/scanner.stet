@@ -1,0 +1,86 @@
+// Runs scans in the background. server/jobs keeps each one on disk until its report is saved, and
+// retries it. server/work_queue, which forgets its jobs at a restart, shares the workers out.
+import cores
+import error
+import json { Json }
+import runtime
+import sha256
+import tasks
+import server/http
+import server/jobs
+import server/private_rows { Private }
+import server/saved_state { Tx }
+import server/work_queue
+import ./access
+import ./scan { Report }
+import ./state { database, State }
+
+const worker_count = 2
+const max_scans_in_queue = 256
+
+// A replaced submission's job counts until its turn comes, so this is more than a team's filters.
+const max_waiting_per_team = 500
+
+pub data ScanJob { team: Text, name: Text, scan_id: Text }
+pub ScanJob is Json { is_saved = true }
+
+data ScanJobs {}
+
+ScanJobs is jobs.Queue {
+  name = "scans"
+  Value = ScanJob
+}
+
+// A result is none if the filter was replaced or deleted before its scan began.
+pub locked port Workers = work_queue.Queue<ScanJob, Frozen<Report>?>
+
+pub fn new_workers() -> work_queue.Queue<ScanJob, Frozen<Report>?> {
+  work_queue.new(2 * max_scans_in_queue)
+}
+
+pub fn add_background_work(edit router: http.Router<Text>) {
+  // A scan only fails if the server is short of something, so it's never given up.
+  options = jobs.Options {
+    give_up: :not_ever,
+    max_concurrent: max_scans_in_queue,
+    max_concurrent_per_owner: worker_count,
+    try_timeout: 1h,
+  }
+
+  router.background(
+    () => ScanJobs {}.run(database, :exact, job => wait_for_worker(job.value), save, options)
+  )
+  router.background(() => tasks.each_index(worker_count, _ => work_queue.worker(Workers, work)))
+}
+
+// Call this in the change that saves the submission, so that a crash can't separate the two.
+pub fn schedule(edit tx: Tx, job: ScanJob) {
+  if ScanJobs {}.count_for(tx, job.team) >= max_waiting_per_team {
+    fail error.new(429, "the team has too many scans waiting", code: "too_many_scans")
+  }
+
+  ScanJobs {}.add(edit tx, job.team, job)
+}
+
+fn wait_for_worker(job: ScanJob) -> Frozen<Report>? {
+  // The queue takes turns by the task's tenant, which only a request has by itself. 0 means none.
+  hash = sha256.sha256(job.team).be32(0) else panic("a hash has 32 bytes")
+  runtime.set_tenant(Int(hash) + 1)
+  work_queue.call(Workers, job)
+}
+
+fn work(job: ScanJob) -> Frozen<Report>? {
+  submission = try access.awaiting_scan(database.state(), job.team, job.name, job.scan_id)
+  filter = submission.filter
+  cores.compute(() => Frozen.of(scan.scan(filter)))
+    else fail error.unavailable("the scan was stopped")
+}
+
+fn save(edit state: State, edit _tx: Tx, job: ScanJob, report: Frozen<Report>?) {
+  if report is none { return }
+
+  // The filter may have been replaced while it was being scanned.
+  var submission = access.awaiting_scan(state, job.team, job.name, job.scan_id) else return
+  submission.report = report
+  state.filters.put((job.team, job.name), Private(job.team, submission))
+}

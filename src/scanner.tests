@@ -1,0 +1,121 @@
+import server/scenarios { Reply, TestClient, becomes_true, checkpoint, set_disk_fault, wait }
+import ./main
+import ./samples { filter_json, rule_json }
+import ./state { Submission }
+import ./scenes { create_team, scanned, sign_up }
+
+with scenarios
+
+// This filter has two gaps: execve with the bit set, and execve on i386.
+fn leaky() -> Text { filter_json("allow", [rule_json("x86_64", 59, 59, "deny")]) }
+
+fn tight() -> Text { filter_json("deny", []) }
+
+test "a submitted filter is scanned in the background, and again once it's fixed" {
+  scenarios.run(main.main, () => {
+    ann = sign_up("ann").client
+    path = "{create_team(ann)}/filters/ci"
+    expect ann.put(path, leaky()).text_at("status") == "pending"
+    expect scanned(ann, path).json_at("result")
+      == `{"gaps":2,"max_number":101,"calls":{"allowed":407,"denied":1,"trapped":0}}`
+
+    fixed = ann.put(path, tight())
+    expect fixed.text_at("status") == "pending" and not fixed.contains("result")
+    expect scanned(ann, path).int_at("result.gaps") == 0
+  })
+}
+
+test "when submissions race, the report is that of the one that's kept" {
+  scenarios.run(main.main, () => {
+    ann = sign_up("ann").client
+    path = "{create_team(ann)}/filters/ci"
+    bodies = [leaky(), tight(), leaky(), tight()]
+    replies = simulate(only: [], () => {
+      sent = tasks.map(bodies, body => ann.put(path, body))
+      wait(1s)
+      sent
+    })
+
+    kept = scanned(ann, path)
+    winner = replies.find_where(reply => reply.text_at("scan") == kept.text_at("scan")) else -1
+    expect kept.int_at("result.gaps") == [2, 0, 2, 0][winner]
+  })
+}
+
+test "a report that comes after its filter was replaced or deleted is dropped" {
+  var state = State {}, tx = saved_state.fake_tx("", Moment.epoch())
+  filter = Frozen.of(samples.sample_filter("deny", []))
+  state.filters.put(("red", "ci"), Private("red", Submission {
+    scan_id: "new",
+    submitted_at: tx.now,
+    filter,
+  }))
+
+  before = state.filters.all().to_list()
+  for job in [
+    ScanJob { team: "red", name: "ci", scan_id: "old" },
+    ScanJob { team: "red", name: "gone", scan_id: "new" },
+  ] {
+    save(edit state, edit tx, job, Frozen.of(scan.scan(filter)))
+  }
+
+  expect state.filters.all().to_list() == before
+}
+
+test "whatever fails, a filter that was accepted gets scanned" {
+  scenarios.run(main.main, () => {
+    ann = sign_up("ann").client
+    filters = "{create_team(ann)}/filters"
+    replies = simulate(() => {
+      sent = tasks.map_index(2, i => ann.put("{filters}/{i}", leaky()))
+      wait(1s)
+      sent
+    })
+
+    for i, reply in replies {
+      if reply.end is :status(202) or ann.get("{filters}/{i}").status() == 200 {
+        expect scanned(ann, "{filters}/{i}").int_at("result.gaps") == 2
+      }
+    }
+  })
+}
+
+test "a team can have 500 scans waiting, and that doesn't hold back another team's" {
+  var tx = saved_state.fake_tx("ann", Moment.epoch())
+  for i in 0..500 {
+    schedule(edit tx, ScanJob { team: "red", name: "ci", scan_id: "{i}" })
+  }
+
+  expect schedule(edit tx, ScanJob { team: "red", name: "ci", scan_id: "500" }) fails error.Error {
+    status: 429,
+    ..,
+  }
+
+  schedule(edit tx, ScanJob { team: "blue", name: "ci", scan_id: "501" })
+}
+
+fn work_slowly(_job: ScanJob) -> Frozen<Report>? {
+  _ = tasks.sleep(1s)
+  none
+}
+
+test "a free worker takes a newcomer's scan ahead of another team's backlog"
+    with Workers = new_workers() {
+  began = Clock.monotonic()
+  finished = tasks.cancel_when(
+    () => tasks.map_index(11, i => {
+      _ = tasks.sleep(10ms * i)
+      _ = wait_for_worker(ScanJob {
+        team: if i < 10 { "red" } else { "blue" },
+        name: "ci",
+        scan_id: "{i}",
+      })
+
+      Clock.monotonic() - began
+    }),
+    () => tasks.each_index(worker_count, _ => work_queue.worker(Workers, work_slowly)),
+  )
+
+  // In order of arrival, it would be done after 6 s.
+  expect finished[10] < 3s
+}

@@ -18,6 +18,14 @@ pub Filter is Json
 // Why a call got its action. A rule is given by its index in `Filter.rules`.
 pub type Reason = rule(Size) | default | undeclared_token
 
+pub fn Reason.label(self) -> Text {
+  match self {
+    :rule(index) => "rules[{index}]"
+    :default => "default"
+    :undeclared_token => "undeclared_token"
+  }
+}
+
 pub data Verdict { action: Action, reason: Reason }
 
 pub spec fn matches(rule: Rule, call: Call) -> Bool {

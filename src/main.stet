@@ -13,6 +13,7 @@ import server/saved_state
 import ./access
 import ./accounts
 import ./filters
+import ./gaps
 import ./invitations
 import ./scanner
 import ./state { database }
@@ -31,6 +32,7 @@ fn add_routes(edit router: http.Router<Text>) {
   teams.add_routes(edit router)
   invitations.add_routes(edit router)
   filters.add_routes(edit router)
+  gaps.add_routes(edit router)
   scanner.add_background_work(edit router)
   router.health("/healthz", () => true)
 }

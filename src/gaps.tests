@@ -1,0 +1,69 @@
+import server/scenarios { Reply, set_disk_fault }
+import ./main
+import ./samples { filter_json, rule_json }
+import ./scenes { create_team, scanned, sign_up }
+
+with scenarios
+
+const header = "routine,allowed_token,allowed_number,allowed_alternate_abi,allowed_by,denied_token,denied_number,denied_alternate_abi,denied_by"
+
+// No cell in these tests has a comma or a quote of its own.
+fn rows(reply: Reply) -> List<Text> {
+  expect reply.status() == 200
+  reply.body.trim_prefix("\u{feff}").lines().map(line => line.replace("\"", ""))
+}
+
+test "a team downloads the gaps, fixes them, and scans again" {
+  scenarios.run(main.main, () => {
+    ann = sign_up("ann").client
+    path = "{create_team(ann)}/filters/ci"
+    rules = [rule_json("i386", 0, 20, "allow"), rule_json("x86_64", 59, 59, "deny")]
+    first_scan = ann.put(path, filter_json("allow", rules)).text_at("scan")
+    _ = scanned(ann, path)
+
+    sheet = ann.get("{path}/gaps.csv?scan={first_scan}")
+    expect sheet.header("content-type") == "text/csv; charset=utf-8"
+    expect rows(sheet) == [
+      header,
+      "execve,x86_64,1073741883,yes,default,x86_64,59,no,rules[1]",
+      "execve,i386,11,no,rules[0],x86_64,59,no,rules[1]",
+    ]
+
+    fixes = [
+      rule_json("x86_64", 1_073_741_883, 1_073_741_883, "deny"),
+      rule_json("i386", 11, 11, "deny"),
+    ]
+    _ = ann.put(path, filter_json("allow", fixes[..] + rules))
+    _ = scanned(ann, path)
+    expect rows(ann.get("{path}/gaps.csv")) == [header]
+    expect ann.get("{path}/gaps.csv?scan={each(first_scan, "")}").text_at("error")
+      == "scan_replaced"
+  })
+}
+
+test "there's no sheet while a scan is pending, even if an earlier one is done" {
+  scenarios.run(main.main, () => {
+    ann = sign_up("ann").client
+    path = "{create_team(ann)}/filters/ci"
+    _ = ann.put(path, filter_json("deny", []))
+    _ = scanned(ann, path)
+
+    set_disk_fault(:slow(2s))  // This holds up the report.
+    _ = ann.put(path, filter_json("allow", [rule_json("x86_64", 59, 59, "deny")]))
+    reply = ann.get("{path}/gaps.csv")
+    expect reply.status() == 409 and reply.text_at("error") == "scan_pending"
+  })
+}
+
+test "a routine's name can't run as a formula, and a filter's can't break out of its header" {
+  scenarios.run(main.main, () => {
+    ann = sign_up("ann").client
+    path = "{create_team(ann)}/filters/a%22%C3%A9%3Bb"
+    table = `{"a": {"alternate_abi": true, "routines": [[0, "=1+1"]]}}`
+    _ = ann.put(path, filter_json("allow", [rule_json("a", 0, 0, "deny")], table))
+    _ = scanned(ann, path)
+    sheet = ann.get("{path}/gaps.csv")
+    expect rows(sheet)[1].starts_with("'=1+1,")
+    expect not sheet.header("content-disposition").contains("a\"")
+  })
+}

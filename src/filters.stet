@@ -4,7 +4,8 @@ import server/http { Accepted, Reply, Request, Response, SignedIn }
 import server/private_rows { Private }
 import server/verbs { Verbs }
 import ./access
-import ./filter { Filter }
+import ./call_table { Call, RawNumber, Token }
+import ./filter { Action, Filter }
 import ./scan { Counts }
 import ./scanner { ScanJob }
 import ./state { database, FilterName, Submission }
@@ -13,6 +14,7 @@ pub fn add_routes(edit router: http.Router<Text>) {
   router.read("GET /teams/:team/filters", list)
   router.read("GET /teams/:team/filters/:name", show)
   router.read("GET /teams/:team/filters/:name/source", show_source)
+  router.read("GET /teams/:team/filters/:name/evaluate", evaluate)
   router.write("DELETE /teams/:team/filters/:name", delete)
 
   router.with(http.Options { max_body: 2_000_000, cpu: 1s }, group => {
@@ -87,6 +89,30 @@ fn show_source(caller: SignedIn<Text>, request: Request, team: Str, name: Filter
   database.read(request, state => {
     submission = access.viewer_for(state, caller, team).submission(state, name)
     http.json(200, json.encode(submission.filter))
+  })
+}
+
+data CallQuery is http.Query { token: Token, number: RawNumber }
+
+data Evaluation { action: Action, by: Text, routine: Text? }
+Evaluation is Json { writes_null = true }
+
+fn evaluate(
+  caller: SignedIn<Text>,
+  request: Request,
+  team: Str,
+  name: FilterName,
+  asked: CallQuery,
+) -> Evaluation {
+  database.read(request, state => {
+    filter = access.viewer_for(state, caller, team).submission(state, name).filter
+    call = Call { token: asked.token, number: asked.number }
+    verdict = filter.evaluate(call)
+    Evaluation {
+      action: verdict.action,
+      by: verdict.reason.label(),
+      routine: call_table.routine_of(filter.table, call),
+    }
   })
 }
 

@@ -78,3 +78,24 @@ test "a team's filters are deleted with it" {
     expect stored_rows("filters").size == 1 and ann.client.get("{other}/filters/ci").status() == 200
   })
 }
+
+test "one call can be evaluated" {
+  scenarios.run(main.main, () => {
+    ann = sign_up("ann").client
+    path = "{create_team(ann)}/filters/ci"
+    rules = [rule_json("arm", 0, 99, "allow"), rule_json("x86_64", 59, 60, "trap")]
+    _ = ann.put(path, filter_json("allow", rules))
+    cases = [
+      ("token=x86_64&number=59", `{"action":"trap","by":"rules[1]","routine":"execve"}`),
+      ("token=x86_64&number=1073741883", `{"action":"allow","by":"default","routine":"execve"}`),
+      ("token=i386&number=4294967295", `{"action":"allow","by":"default","routine":null}`),
+      ("token=arm&number=59", `{"action":"deny","by":"undeclared_token","routine":null}`),
+    ]
+
+    for (query, answer) in cases {
+      expect ann.get("{path}/evaluate?{query}").body.trim() == answer
+    }
+
+    expect ann.get("{path}/evaluate?token=i386&number={each(-1, 1 << 32)}").status() == 400
+  })
+}

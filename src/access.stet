@@ -1,6 +1,8 @@
 // Who may see a team's rows. Handlers look inside rows only through these functions.
 import error
+import server/api_keys
 import server/http { SignedIn }
+import server/members { Members }
 import server/private_rows { Private, Reader }
 import ./state { State, Submission }
 
@@ -14,6 +16,21 @@ pub fn viewer_for(state: State, caller: SignedIn<Text>, team: Str) -> Viewer {
   claim if succeeds { result.reader.owner == team }
 
   if not state.has_member(team, caller.id) { fail error.not_found() }
+  Viewer { reader: private_rows.read_as(team) }
+}
+
+// Like `viewer_for`, but it also lets in the team's own keys.
+pub fn viewer_for_filters(
+  state: State,
+  accounts: Members,
+  caller: SignedIn<Text>,
+  team: Str,
+) -> Viewer {
+  claim succeeds
+    == (state.has_member(team, caller.id) or api_keys.team_of(accounts, caller) == team)
+  claim if succeeds { result.reader.owner == team }
+
+  if api_keys.team_of(accounts, caller) != team { return viewer_for(state, caller, team) }
   Viewer { reader: private_rows.read_as(team) }
 }
 

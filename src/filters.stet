@@ -56,7 +56,7 @@ fn submit(
   filter: Filter,
 ) -> Response {
   database.write(request, caller, (state, tx) => {
-    _ = access.viewer_for(state, caller, team)
+    _ = access.viewer_for_filters(state, tx.members, caller, team)
     submission = Submission {
       scan_id: tx.new_id(),
       submitted_at: tx.now,
@@ -72,22 +72,28 @@ fn submit(
 data FiltersResponse is Json { filters: List<Summary> }
 
 fn list(caller: SignedIn<Text>, request: Request, team: Str) -> FiltersResponse {
+  accounts = database.members()
   database.read(request, state => {
-    viewer = access.viewer_for(state, caller, team)
+    viewer = access.viewer_for_filters(state, accounts, caller, team)
     names = state.filters.all().under(team).keys().map(key => key.1)
     FiltersResponse { filters: names.map(name => summarize(name, viewer.submission(state, name))) }
   })
 }
 
 fn show(caller: SignedIn<Text>, request: Request, team: Str, name: FilterName) -> Summary {
+  accounts = database.members()
   database.read(request, state => {
-    summarize(name, access.viewer_for(state, caller, team).submission(state, name))
+    summarize(
+      name,
+      access.viewer_for_filters(state, accounts, caller, team).submission(state, name),
+    )
   })
 }
 
 fn show_source(caller: SignedIn<Text>, request: Request, team: Str, name: FilterName) -> Response {
+  accounts = database.members()
   database.read(request, state => {
-    submission = access.viewer_for(state, caller, team).submission(state, name)
+    submission = access.viewer_for_filters(state, accounts, caller, team).submission(state, name)
     http.json(200, json.encode(submission.filter))
   })
 }
@@ -104,8 +110,9 @@ fn evaluate(
   name: FilterName,
   asked: CallQuery,
 ) -> Evaluation {
+  accounts = database.members()
   database.read(request, state => {
-    filter = access.viewer_for(state, caller, team).submission(state, name).filter
+    filter = access.viewer_for_filters(state, accounts, caller, team).submission(state, name).filter
     call = Call { token: asked.token, number: asked.number }
     verdict = filter.evaluate(call)
     Evaluation {
@@ -117,8 +124,8 @@ fn evaluate(
 }
 
 fn delete(caller: SignedIn<Text>, request: Request, team: Str, name: FilterName) -> Response {
-  database.write(request, caller, (state, _) => {
-    _ = access.viewer_for(state, caller, team).submission(state, name)
+  database.write(request, caller, (state, tx) => {
+    _ = access.viewer_for_filters(state, tx.members, caller, team).submission(state, name)
     state.filters.remove((team, name))
     http.empty(204)
   })

@@ -26,8 +26,9 @@ fn download(
   name: FilterName,
   wanted: Wanted,
 ) -> Response {
+  accounts = database.members()
   database.read(request, state => {
-    submission = access.viewer_for(state, caller, team).submission(state, name)
+    submission = access.viewer_for_filters(state, accounts, caller, team).submission(state, name)
     if wanted.scan is some(id) and id != submission.scan_id {
       fail error.conflict("that isn't the filter's latest scan", code: "scan_replaced")
     }

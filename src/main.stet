@@ -15,6 +15,7 @@ import ./accounts
 import ./filters
 import ./gaps
 import ./invitations
+import ./keys
 import ./scanner
 import ./state { database }
 import ./teams
@@ -23,6 +24,7 @@ import ./teams
 // the rules.
 claim never uses private_rows.read_as except [
   access.viewer_for,
+  access.viewer_for_filters,
   access.awaiting_scan,
   state.State.rules,
 ]
@@ -31,8 +33,14 @@ fn add_routes(edit router: http.Router<Text>) {
   accounts.add_routes(edit router)
   teams.add_routes(edit router)
   invitations.add_routes(edit router)
-  filters.add_routes(edit router)
-  gaps.add_routes(edit router)
+  keys.add_routes(edit router)
+
+  // A team's key works on these routes alone. "_" stands for a member's session.
+  router.with(http.Options { caller_kinds: ["_", "team_key"] }, group => {
+    filters.add_routes(edit group)
+    gaps.add_routes(edit group)
+  })
+
   scanner.add_background_work(edit router)
   router.health("/healthz", () => true)
 }
@@ -47,7 +55,7 @@ fn main() {
   host = settings.host("HOST") else "127.0.0.1"
   port = settings.port("PORT") else 8080
 
-  http_config = http.Config { max_body: 65_536, logged_params: ["team", "member"] }
+  http_config = http.Config { max_body: 65_536, logged_params: ["team", "member", "key"] }
 
   // Check the settings first, since opening the data may upgrade it, and that can't be undone.
   http_config.validate(host)

@@ -4,7 +4,7 @@ import server/request_search
 import server/scenarios
 import server/two_worlds
 import ./samples { filter_json, rule_json }
-import ./scenes { add_teammate, create_team, sign_up }
+import ./scenes { add_teammate, create_key, create_team, sign_up }
 
 with scenarios
 
@@ -14,12 +14,17 @@ fn set_up_customer(name: Str) -> Customer {
   founder = sign_up(name).client
   team = create_team(founder, "{name} builds")
   spare = add_teammate(founder, team, "{name}-spare")
+  (key, spare_key) = (create_key(founder, team), create_key(founder, team))
   rules = [rule_json("x86_64", 59, 59, "deny"), rule_json("{name}-token", 0, 9, "allow")]
   _ = founder.put("{team}/filters/{name}-sandbox", filter_json("allow", rules))
   _ = scenes.scanned(founder, "{team}/filters/{name}-sandbox")
   Customer {
-    people: [founder],
-    leavers: [(spare.client, founder.new_request("DELETE", "{team}/members/{spare.id}", ""))],
+    people: [founder, key.client],
+    refused: [(key.client, "/* except /teams/:team/filters/* /join /login /healthz")],
+    leavers: [
+      (spare.client, founder.new_request("DELETE", "{team}/members/{spare.id}", "")),
+      (spare_key.client, founder.new_request("DELETE", "{team}/keys/{spare_key.id}", "")),
+    ],
   }
 }
 

@@ -2,11 +2,12 @@
 import json
 import server/scenarios { Reply, TestClient, anonymous, as_user, becomes_true }
 
-pub data Person { id: Text, client: TestClient }
+// A member or a key.
+pub data Caller { id: Text, client: TestClient }
 
-pub fn sign_up(name: Str) -> Person {
+pub fn sign_up(name: Str) -> Caller {
   joined = anonymous().post("/join", "name={name}&password={name}+password", :form)
-  Person { id: joined.text_at("id"), client: as_user(name).with_login(joined) }
+  Caller { id: joined.text_at("id"), client: as_user(name).with_login(joined) }
 }
 
 // Returns the new team's path.
@@ -19,7 +20,7 @@ pub fn invite(inviter: TestClient, team: Str) -> Text {
   json.object().put("code", inviter.post("{team}/invitations", "").text_at("code")).finish()
 }
 
-pub fn add_teammate(inviter: TestClient, team: Str, name: Str) -> Person {
+pub fn add_teammate(inviter: TestClient, team: Str, name: Str) -> Caller {
   newcomer = sign_up(name)
   expect newcomer.client.post("{team}/members", invite(inviter, team)).status() == 204
   newcomer
@@ -29,4 +30,12 @@ pub fn add_teammate(inviter: TestClient, team: Str, name: Str) -> Person {
 pub fn scanned(client: TestClient, path: Str) -> Reply {
   expect becomes_true(5m, () => client.get(path).text_at("status") == "done")
   client.get(path)
+}
+
+pub fn create_key(member: TestClient, team: Str) -> Caller {
+  body = json.object().put("label", "{member.name} ci").put("password", "{member.name} password")
+  made = member.post("{team}/keys", body.finish())
+  client =
+    as_user("{member.name}-script").with_header("authorization", "Bearer {made.text_at("key")}")
+  Caller { id: made.text_at("id"), client }
 }

@@ -1,4 +1,5 @@
 // The stored data, and the rules that it follows.
+import server/api_keys
 import server/private_rows { Private }
 import server/saved_state { Tx }
 import server/store
@@ -70,22 +71,26 @@ pub fn State.remove_expired_invitations(edit self, team: Str, now: Moment) {
   }
 }
 
-// The team's open invitations end too, since the member may know a code that would let them back
-// in. A team is deleted with its last member, as nobody could manage it any more.
-pub fn State.remove_member(edit self, team: Str, member: Str) {
+// The keys that the member made and the team's open invitations end too, since those would let
+// them back in. A team is deleted with its last member, as nobody could manage it any more.
+pub fn State.remove_member(edit self, edit tx: Tx, team: Str, member: Str) {
   // A new table won't compile until it's listed here.
   State { teams: _, memberships: _, invitations: _, filters: _ } = self
 
   @memberships.remove((team, member))
   _ = @invitations.remove_range(:under(team))
+  for key in api_keys.list(tx.members, :team(team)) {
+    if key.creator == member { api_keys.revoke(edit tx, :team(team), key.id) }
+  }
+
   if @memberships.count_under(team) > 0 { return }
   @teams.remove(team)
   _ = @filters.remove_range(:under(team))
 }
 
 // The library calls this as the member whose account was deleted.
-pub fn State.leave_all_teams(edit self, edit tx: Tx, _member: Str) {
-  for team in @teams_of(tx.user_id) { @remove_member(team, tx.user_id) }
+pub fn State.leave_all_teams(edit self, edit tx: Tx, member: Str) {
+  for team in @teams_of(member) { @remove_member(edit tx, team, member) }
 }
 
 fn belongs_to<T>(row: Private<T>?, team: Str) -> Bool { row is none or row?.owner == team }
@@ -121,7 +126,8 @@ pub State is saved_state.Stored {
         // can't keep its old gaps.
         (some(was), some(now)) if now.report is not none => tx.user_id == ""
           and was == Submission { ..now, report: none }
-        (_, now) => now?.report is none and before.has_member(team, tx.user_id)
+        (_, now) =>
+          now?.report is none and (before.has_member(team, tx.user_id) or is_by_key(tx, team))
       }
     })
 
@@ -168,4 +174,8 @@ fn may_manage(before: State, after: State, tx: Tx, team: Str) -> Bool {
 
 fn uses_invitation(before: State, after: State, team: Str) -> Bool {
   after.invitations.count_under(team) < before.invitations.count_under(team)
+}
+
+fn is_by_key(tx: Tx, team: Str) -> Bool {
+  api_keys.list(tx.members, :team(team)).any(key => tx.user_id == "key:{key.id}")
 }

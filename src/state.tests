@@ -39,7 +39,7 @@ test "only its members can change a team" {
   expect is_allowed("bo", state => add_team(edit state, "blue", "bo"))
   expect not is_allowed("bo", state => add_team(edit state, "blue", "ann"))
   expect not is_allowed(each("bo", ""), state => join(edit state, "red", "bo"))
-  expect not is_allowed(each("bo", ""), state => state.remove_member("red", "ann"))
+  expect not is_allowed(each("bo", ""), state => state.memberships.remove(("red", "ann")))
 }
 
 test "a member is in at most 20 teams, and a team has at most 500 members" {
@@ -79,7 +79,7 @@ fn add_filters(edit state: State, count: Int) {
 test "only a team can change its filters, and it has at most 100" {
   expect is_allowed("ann", state => add_filters(edit state, 100))
   expect not is_allowed("ann", state => add_filters(edit state, 101))
-  expect not is_allowed(each("bo", ""), state => add_filters(edit state, 1))
+  expect not is_allowed(each("bo", "", "key:1"), state => add_filters(edit state, 1))
 }
 
 fn may_replace(user_id: Str, was: Submission, now: Submission) -> Bool {

@@ -59,7 +59,7 @@ fn remove_member(caller: SignedIn<Text>, request: Request, team: Str, member: St
   database.write(request, caller, (state, tx) => {
     _ = access.viewer_for(state, caller, team)
     if not state.has_member(team, member) { fail error.not_found() }
-    state.remove_member(team, member)
+    state.remove_member(edit tx, team, member)
     tx.withhold_stored_responses(member)
     http.empty(204)
   })

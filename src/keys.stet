@@ -1,0 +1,51 @@
+// The routes by which members manage their team's API keys.
+import json { Json }
+import server/account
+import server/api_keys
+import server/http { Created, Reply, Request, Response, SignedIn }
+import server/members
+import server/verbs { Verbs }
+import ./access
+import ./state { database }
+
+pub fn add_routes(edit router: http.Router<Text>) {
+  router.with(members.slow, group => group.write("POST /teams/:team/keys", create))
+  router.read("GET /teams/:team/keys", list)
+  router.write("DELETE /teams/:team/keys/:key", revoke)
+}
+
+// This takes the member's password, so that a stolen session can't be turned into a lasting key.
+data NewKey is Json { label: Text, password: account.Password }
+
+fn create(caller: SignedIn<Text>, request: Request, team: Str, new: NewKey) -> Response {
+  // Checking first keeps an outsider from learning that the team is out of room for keys.
+  _ = access.viewer_for(database.state(), caller, team)
+  api_keys.create(
+    request,
+    caller,
+    new.password,
+    new.label,
+    database,
+    password_grace: 0s,
+    (state, _, key) => {
+      _ = access.viewer_for(state, caller, team)
+      Created(key).respond()
+    },
+    rights: :team(team),
+  )
+}
+
+data KeysResponse is Json { keys: List<api_keys.Key> }
+
+fn list(caller: SignedIn<Text>, team: Str) -> KeysResponse {
+  _ = access.viewer_for(database.state(), caller, team)
+  KeysResponse { keys: api_keys.list(database.members(), :team(team)) }
+}
+
+fn revoke(caller: SignedIn<Text>, request: Request, team: Str, key: Str) -> Response {
+  database.write(request, caller, (state, tx) => {
+    _ = access.viewer_for(state, caller, team)
+    api_keys.revoke(edit tx, :team(team), key)
+    http.empty(204)
+  })
+}

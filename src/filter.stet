@@ -98,3 +98,10 @@ pub fn Filter.undeclared_tokens(self) -> List<Text> {
 
   tokens.keys()
 }
+
+// Returns how many rules and routines it lists, which is roughly what it and its gaps cost to keep.
+pub fn Filter.entry_count(self) -> Int {
+  var count = @rules.size
+  for _, architecture in @table { count += architecture.routines.size }
+  count
+}

@@ -1,6 +1,6 @@
 // The stored data, and the rules that it follows.
 import server/api_keys
-import server/private_rows { Private }
+import server/private_rows { Private, Reader }
 import server/saved_state { Tx }
 import server/store
 import ./filter { Filter }
@@ -10,6 +10,7 @@ const max_teams_per_member = 20
 const max_members_per_team = 500
 const max_invitations_per_team = 500
 const max_filters_per_team = 100
+const max_entries_per_team = 1_000_000
 
 pub type TeamName = Text where 1 <= it.char_count() <= 100
 pub type FilterName = Text where 1 <= it.char_count() <= 100
@@ -93,6 +94,13 @@ pub fn State.leave_all_teams(edit self, edit tx: Tx, member: Str) {
   for team in @teams_of(member) { @remove_member(edit tx, team, member) }
 }
 
+fn State.entry_count(self, team: Reader) -> Int {
+  @filters.all().under(team.owner).values().sum(row => {
+    // Another rule refuses a row that isn't the team's.
+    row.read(team)?.filter.entry_count() else 0
+  })
+}
+
 fn belongs_to<T>(row: Private<T>?, team: Str) -> Bool { row is none or row?.owner == team }
 
 pub State is saved_state.Stored {
@@ -160,6 +168,16 @@ pub State is saved_state.Stored {
     })
 
     tx.guard_rule("filters per team", few_filters, message: "A team can have at most 100 filters.")
+
+    few_entries = filters.all_changes(before.filters, ((team, _), _, row) => {
+      row is none or after.entry_count(private_rows.read_as(team)) <= max_entries_per_team
+    })
+
+    tx.guard_rule(
+      "entries per team",
+      few_entries,
+      message: "A team's filters can list at most 1,000,000 rules and routines in all.",
+    )
   }
 }
 

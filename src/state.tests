@@ -102,3 +102,22 @@ test "only a scan saves a report, and a filter that's replaced loses it" {
     state => state.filters.put(("red", "ci"), Private("red", done)),
   )
 }
+
+test "a team's filters list at most 1,000,000 rules and routines" {
+  routines = List.filled_by(2000, i => "[{i}, \"read\"]").join(",")
+  architectures =
+    List.filled_by(10, i => "\"{i}\": \{\"alternate_abi\": false, \"routines\": [{routines}]}")
+  large = Frozen.of(sample_filter("allow", [], "\{{architectures.join(",")}}"))
+  rule_count = each(0, 1)
+  rules = List.filled(rule_count, samples.rule_json("a", 0, 0, "deny"))
+  last = Frozen.of(sample_filter("allow", rules, `{"a": {"alternate_abi": false, "routines": []}}`))
+  is_kept = is_allowed(
+    "ann",
+    state => for i in 0..=50 {
+      filter = if i < 50 { large } else { last }
+      state.filters.put(("red", "{i}"), Private("red", Submission { ..submission(), filter }))
+    },
+  )
+
+  expect is_kept == (rule_count == 0)
+}

@@ -46,6 +46,11 @@ pub fn Architecture.routine_at(self, number: RawNumber) -> Routine? {
 }
 
 pub fn routine_of(table: CallTable, call: Call) -> Routine? {
+  claim match table.get(call.token) {
+    some(architecture) => result == architecture.routine_at(call.number)
+    none => result is none
+  }
+
   (try table.get(call.token)).routine_at(call.number)
 }
 
@@ -54,6 +59,8 @@ pub fn max_number(table: CallTable) -> CallNumber {
   claim every _, architecture in table {
     every number, _ in architecture.routines { number <= result }
   }
+
+  claim result == 0 or any _, architecture in table { architecture.routines.has(result) }
 
   var highest: CallNumber = 0
   for _, architecture in table {

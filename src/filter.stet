@@ -71,6 +71,8 @@ pub fn Filter.end_of_run(self, call: Call) -> RawNumber {
   var end: RawNumber = 0xffff_ffff
   for index, rule in @rules {
     invariant end >= call.number
+
+    // None of the rules so far begins or ends inside the run.
     invariant every done in @rules[..index] {
       if done.token == call.token {
         (done.from <= call.number or end < done.from) and (done.to < call.number or end <= done.to)

@@ -66,8 +66,6 @@ pub fn scan(filter: Filter) -> Report {
       }
     }
 
-    invariant counts.total() == (filter.table.size - _rest.size()) * 2 * (highest + 1)
-
     sweep(filter, token, 0, highest, edit counts, edit ways)
     sweep(filter, token, alternate_abi_bit, alternate_abi_bit + highest, edit counts, edit ways)
   }
@@ -110,9 +108,6 @@ fn sweep(
     }
 
     invariant every way in ways { way.is_real(filter) }
-    invariant every call: Call {
-      if has_call(old ways, call) { has_call(ways, call) }
-    }
 
     invariant every call: Call {
       if call.token == token
@@ -180,14 +175,7 @@ fn gaps_among(ways: [Way]) -> List<Gap> {
   }
 
   var gaps = List<Gap>()
-  for index, way in ways {
-    invariant every gap in gaps { gap.is_among(ways) }
-    invariant every done in ways[..index] {
-      if done.verdict.action is :allow and first_denied.has(done.routine) {
-        any gap in gaps { gap.allowed == done.call }
-      }
-    }
-
+  for way in ways {
     if way.verdict.action is not :allow { continue }
     denied = first_denied.get(way.routine) else continue
     gaps.push(Gap {

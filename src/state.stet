@@ -28,21 +28,20 @@ pub data Submission {
   report: Frozen<Report>? = none,
 }
 
-pub data MembershipIndexes { member: store.Index<Text> }
+pub data ByMember { member: store.Index<Text> }
 
-pub MembershipIndexes is store.Indexes<(Text, Text), Private<Membership>> {
+pub ByMember is store.Indexes<(Text, Text), Private<Membership>> {
   fn add_keys(edit self, key: (Text, Text), _row: Private<Membership>) { @member.add(key.1) }
 }
+
+pub type Memberships = store.Table<(Text, Text), Private<Membership>, store.InMemory, ByMember>
 
 // Each `Private` row is owned by its team, and can only be read through access.stet.
 pub type State {
   pub teams: store.Table<Text, Private<Team>> = store.Table(),
 
   // The key is the team's id and the member's.
-  pub memberships: store.Table<(
-    Text,
-    Text,
-  ), Private<Membership>, store.InMemory, MembershipIndexes> = store.Table(),
+  pub memberships: Memberships = store.Table(),
 
   // The key is the team's id and the hash of the code. No route shows these rows.
   pub invitations: store.Table<(Text, [u8; 32]), Invitation> = store.Table(),

@@ -17,3 +17,22 @@
 5. The gaps that we download are those of the filter as we last submitted it, never an older one's.
 6. A filter that was accepted gets scanned, despite a crash or another team's backlog.
 7. Nobody outside our team can see or change our filters, gaps, members or keys.
+
+## Other rules
+- Tokens, routines and filters' names are compared exactly, so `X86_64` isn't `x86_64`.
+- The table's maximum is the highest number that it lists for any token.
+- A table may give the alternate ABI to any number of its tokens, or to none.
+- A table that lists a token twice, or a number twice for one token, is refused.
+- A rule for an undeclared token is accepted, and has no effect.
+- Gaps come in the table's order of tokens, then by number. The denied call beside each is the first
+  in that order.
+- The CSV is written for spreadsheets: it begins with a byte-order mark, and a cell that could run as
+  a formula gets a leading `'`.
+- Only a filter's latest submission and its gaps are kept.
+- All of a team's members have the same rights, including removing each other. An outsider gets 404.
+- When a member leaves or is removed, the keys that they made and all open invitations end.
+- A team is deleted, with its filters, when its last member leaves.
+- A member can be in 20 teams. A team can have 500 members, 500 open invitations, 100 keys and 100
+  filters, which list 1,000,000 rules and routines in all. Going over gets 409.
+- A team with 500 scans waiting gets 429 for another.
+- Two scans run at a time. One that fails, as on a full disk, stays pending and is tried again.

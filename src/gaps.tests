@@ -1,3 +1,5 @@
+import csv
+import json
 import server/scenarios { Reply, set_disk_fault }
 import ./main
 import ./samples { filter_json, rule_json }
@@ -7,11 +9,14 @@ with scenarios
 
 const header = "routine,allowed_token,allowed_number,allowed_alternate_abi,allowed_by,denied_token,denied_number,denied_alternate_abi,denied_by"
 
-// No cell in these tests has a comma or a quote of its own.
-fn rows(reply: Reply) -> List<Text> {
-  expect reply.status() == 200
-  reply.body.trim_prefix("\u{feff}").lines().map(line => line.replace("\"", ""))
+// Reads the sheet as a spreadsheet would, so a cell keeps any ' that was put before it.
+fn cells(reply: Reply) -> List<List<Text>> {
+  expect reply.status() == 200 and reply.body.starts_with("\u{feff}")
+  csv.rows(reply.body, ',')
 }
+
+// This is for sheets in which no cell has a comma of its own.
+fn rows(reply: Reply) -> List<Text> { cells(reply).map(row => row.join(",")) }
 
 test "a team downloads the gaps, fixes them, and scans again" {
   scenarios.run(main.main, () => {
@@ -38,6 +43,44 @@ test "a team downloads the gaps, fixes them, and scans again" {
     expect rows(ann.get("{path}/gaps.csv")) == [header]
     expect ann.get("{path}/gaps.csv?scan={each(first_scan, "")}").text_at("error")
       == "scan_replaced"
+  })
+}
+
+test "the denied call can be one with bit 30 set, or one that the default denies" {
+  scenarios.run(main.main, () => {
+    ann = sign_up("ann").client
+    path = "{create_team(ann)}/filters/ci"
+    rules = [
+      rule_json("x86_64", 0, 59, "allow"),
+      rule_json("x86_64", 1_073_741_824, 1_073_741_824, "deny"),
+      rule_json("i386", 26, 26, "allow"),
+    ]
+
+    _ = ann.put(path, filter_json("deny", rules))
+    expect scanned(ann, path).int_at("result.gaps") == 3
+    expect rows(ann.get("{path}/gaps.csv")) == [
+      header,
+      "read,x86_64,0,no,rules[0],x86_64,1073741824,yes,rules[1]",
+      "execve,x86_64,59,no,rules[0],x86_64,1073741883,yes,default",
+      "ptrace,i386,26,no,rules[2],x86_64,101,no,default",
+    ]
+  })
+}
+
+test "a token or a routine stays in its own cell, whatever is in its name" {
+  names = ["a,b", "\"a\"", "a\",\"b", "a\nb", "a\r\n", "\r", " a ", "'a", "=1", "a,@b", "\u{feff}é"]
+  scenarios.run(main.main, () => {
+    ann = sign_up("ann").client
+    path = "{create_team(ann)}/filters/ci"
+    for name in names {
+      (token, routine) = ("{name}{name}", json.quote(name))
+      table = "\{{json.quote(token)}: \{\"alternate_abi\": true, \"routines\": [[7, {routine}]]}}"
+      _ = ann.put(path, filter_json("allow", [rule_json(token, 7, 7, "deny")], table))
+      _ = scanned(ann, path)
+      [_, row] = cells(ann.get("{path}/gaps.csv")) else panic("there should be one gap")
+      expect row.map(cell => csv.unescape_formula(cell))
+        == [name, token, "1073741831", "yes", "default", token, "7", "no", "rules[0]"]
+    }
   })
 }
 

@@ -1,0 +1,94 @@
+// A scan's gaps as a CSV sheet.
+import csv
+import system
+import ./call_table { Call, alternate_abi_bit }
+import ./filter { Reason }
+import ./scan { Gap }
+
+// The sheet as README.md describes it. This shares nothing with the code that writes it.
+spec fn expected_rows(gaps: [Gap]) -> [List<Text>] {
+  header: List<Text> = [
+    "routine", "allowed_token", "allowed_number", "allowed_alternate_abi", "allowed_by",
+    "denied_token", "denied_number", "denied_alternate_abi", "denied_by",
+  ]
+  [header] + gaps.map(gap => expected_row(gap))
+}
+
+spec fn expected_row(gap: Gap) -> List<Text> {
+  [gap.routine]
+    + expected_cells(gap.allowed, gap.allowed_by)
+    + expected_cells(gap.denied, gap.denied_by)
+}
+
+spec fn expected_cells(call: Call, reason: Reason) -> List<Text> {
+  [
+    call.token,
+    "{call.number}",
+    if (call.number / 0x4000_0000) % 2 == 1 { "yes" } else { "no" },
+    match reason {
+      :rule(index) => "rules[{index}]"
+      :default => "default"
+      :undeclared_token => "undeclared_token"
+    },
+  ]
+}
+
+// True if a CSV reader accepts `text` and finds just the expected rows, once the marks that stop a
+// cell from running as a formula are removed.
+pub spec fn shows(text: [u8], gaps: [Gap]) -> Bool {
+  (found, expected) = (csv.table_of(text, ','), expected_rows(gaps))
+  csv.is_table(text, ',', system.no_limit)
+    and found.size == expected.size
+    and every row in 0..expected.size {
+      found[row].size == expected[row].size and every column in 0..expected[row].size {
+        csv.reads_back_as(found[row][column], expected[row][column], true)
+      }
+    }
+}
+
+pub fn of(gaps: [Gap]) -> csv.Writer {
+  claim shows(result.pending_text(), gaps)
+
+  // The library proves that no cell in such a sheet can run as a formula.
+  claim result.is_for_spreadsheet()
+
+  spec table = expected_rows(gaps)
+  var sheet = csv.Writer.for_people(',')
+  sheet.write_row(header())
+  proof csv.written_table_grows(sheet.pending_text(), "", table, 0, sheet)
+  for index, gap in gaps {
+    invariant sheet.escapes_formulas() and sheet.separator_byte() == ','
+    invariant csv.is_written_table(sheet.pending_text(), table[..index + 1], ',', true)
+
+    spec before = sheet.pending_text()
+    sheet.write_row(row_of(gap))
+    proof csv.written_table_grows(sheet.pending_text(), before, table, index + 1, sheet)
+  }
+
+  proof csv.written_table_reads_back(sheet.pending_text(), table, ',', true)
+  sheet
+}
+
+fn header() -> List<Text> {
+  claim result == expected_rows([])[0]
+
+  ["routine"] + columns_of("allowed") + columns_of("denied")
+}
+
+fn columns_of(side: Str) -> List<Text> {
+  ["{side}_token", "{side}_number", "{side}_alternate_abi", "{side}_by"]
+}
+
+fn row_of(gap: Gap) -> List<Text> {
+  claim result == expected_row(gap)
+
+  [gap.routine] + cells_of(gap.allowed, gap.allowed_by) + cells_of(gap.denied, gap.denied_by)
+}
+
+// The number keeps its alternate-ABI bit, so that it can be copied into a rule.
+fn cells_of(call: Call, reason: Reason) -> List<Text> {
+  claim result == expected_cells(call, reason)
+
+  has_bit = (call.number & alternate_abi_bit) != 0
+  [call.token, "{call.number}", if has_bit { "yes" } else { "no" }, reason.label()]
+}

@@ -8,3 +8,5 @@ limits src/main.stet
   may edit ($DATA or data) including $MORE_DATA
   // This reads any team's filter, so no route may call it.
   only src/scanner may use src/access.awaiting_scan
+  // Every route and job has to keep the rules that are proved in src/state.stet.
+  nobody may use saved_state.Tx.skip_proof

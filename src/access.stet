@@ -4,7 +4,8 @@ import server/api_keys
 import server/http { SignedIn }
 import server/members { Members }
 import server/private_rows { Private, Reader }
-import ./state { State, Submission }
+import server/saved_state { Tx }
+import ./state { State, Submission, is_by_key }
 
 // Someone who has been let into one team. The field is private, so a handler can't read without
 // one.
@@ -32,6 +33,20 @@ pub fn viewer_for_filters(
 
   if api_keys.team_of(accounts, caller) != team { return viewer_for(state, caller, team) }
   Viewer { reader: private_rows.read_as(team) }
+}
+
+// A change asks about `tx.user_id`, since that's who `State.rules` holds responsible for it.
+pub fn permit_team_change(state: State, tx: Tx, team: Str) {
+  claim succeeds == state.has_member(team, tx.user_id)
+
+  if not state.has_member(team, tx.user_id) { fail error.not_found() }
+}
+
+// Like `permit_team_change`, but it also lets in the team's own keys.
+pub fn permit_filter_change(state: State, tx: Tx, team: Str) {
+  claim succeeds == (state.has_member(team, tx.user_id) or is_by_key(tx.members, tx.user_id, team))
+
+  if not is_by_key(tx.members, tx.user_id, team) { permit_team_change(state, tx, team) }
 }
 
 // Returns none if the row is another team's.

@@ -1,4 +1,5 @@
 // The routes for a team's filters.
+import error
 import json { Json }
 import server/http { Accepted, Reply, Request, Response, SignedIn }
 import server/private_rows { Private }
@@ -56,7 +57,7 @@ fn submit(
   filter: Filter,
 ) -> Response {
   database.write(request, caller, (state, tx) => {
-    _ = access.viewer_for_filters(state, tx.members, caller, team)
+    access.permit_filter_change(state, tx, team)
     submission = Submission {
       scan_id: tx.new_id(),
       submitted_at: tx.now,
@@ -125,7 +126,8 @@ fn evaluate(
 
 fn delete(caller: SignedIn<Text>, request: Request, team: Str, name: FilterName) -> Response {
   database.write(request, caller, (state, tx) => {
-    _ = access.viewer_for_filters(state, tx.members, caller, team).submission(state, name)
+    access.permit_filter_change(state, tx, team)
+    if not state.filters.has((team, name)) { fail error.not_found() }
     state.filters.remove((team, name))
     http.empty(204)
   })

@@ -20,7 +20,7 @@ data InvitationResponse is Json { code: Text, expires_at: Moment }
 
 fn invite(caller: SignedIn<Text>, request: Request, team: Str) -> Response {
   database.write(request, caller, (state, tx) => {
-    _ = access.viewer_for(state, caller, team)
+    access.permit_team_change(state, tx, team)
     state.remove_expired_invitations(team, tx.now)
 
     code = "{uuid.v4(Random.bytes(16))}"

@@ -27,8 +27,8 @@ fn create(caller: SignedIn<Text>, request: Request, team: Str, new: NewKey) -> R
     new.label,
     database,
     password_grace: 0s,
-    (state, _, key) => {
-      _ = access.viewer_for(state, caller, team)
+    (state, tx, key) => {
+      access.permit_team_change(state, tx, team)
       Created(key).respond()
     },
     rights: :team(team),
@@ -44,7 +44,7 @@ fn list(caller: SignedIn<Text>, team: Str) -> KeysResponse {
 
 fn revoke(caller: SignedIn<Text>, request: Request, team: Str, key: Str) -> Response {
   database.write(request, caller, (state, tx) => {
-    _ = access.viewer_for(state, caller, team)
+    access.permit_team_change(state, tx, team)
     api_keys.revoke(edit tx, :team(team), key)
     http.empty(204)
   })

@@ -34,6 +34,23 @@ test "a key works only on its own team's filters" {
   })
 }
 
+test "only its own team's key can replace or delete a filter" {
+  scenarios.run(main.main, () => {
+    (ann, bo) = (sign_up("ann").client, sign_up("bo").client)
+    team = create_team(ann)
+    (own, foreign) = (create_key(ann, team).client, create_key(bo, create_team(bo)).client)
+    path = "{team}/filters/ci"
+    scan_id = own.put(path, filter_json("deny", [])).text_at("scan")
+    for outsider in [foreign, bo] {
+      expect outsider.put(path, filter_json("allow", [])).status() == 404
+      expect outsider.delete(path).status() == 404
+    }
+
+    expect ann.get(path).text_at("scan") == scan_id
+    expect own.delete(path).status() == 204 and ann.get(path).status() == 404
+  })
+}
+
 test "making a key takes a member and their password" {
   scenarios.run(main.main, () => {
     (ann, bo) = (sign_up("ann").client, sign_up("bo").client)

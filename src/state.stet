@@ -1,5 +1,6 @@
 // The stored data, and the rules that it follows.
 import server/api_keys
+import server/members { Members }
 import server/private_rows { Private, Reader }
 import server/saved_state { Tx }
 import server/store
@@ -57,6 +58,8 @@ pub const database = saved_state.Database<State>.new()
 pub fn State.has_member(self, team: Str, member: Str) -> Bool { @memberships.has((team, member)) }
 
 pub fn State.teams_of(self, member: Str) -> List<Text> {
+  claim every team in result { @has_member(team, member) }
+
   @memberships.all_with_key(it => it.member, member).keys().map(key => key.0)
 }
 
@@ -77,9 +80,12 @@ pub fn State.remove_member(edit self, edit tx: Tx, team: Str, member: Str) {
   // A new table won't compile until it's listed here.
   State { teams: _, memberships: _, invitations: _, filters: _ } = self
 
+  if not @teams.has(team) { panic("a team that has members exists") }
   @memberships.remove((team, member))
   _ = @invitations.remove_range(:under(team))
   for key in api_keys.list(tx.members, :team(team)) {
+    invariant tx.user_id == (old tx).user_id
+
     if key.creator == member { api_keys.revoke(edit tx, :team(team), key.id) }
   }
 
@@ -90,7 +96,16 @@ pub fn State.remove_member(edit self, edit tx: Tx, team: Str, member: Str) {
 
 // The library calls this as the member whose account was deleted.
 pub fn State.leave_all_teams(edit self, edit tx: Tx, member: Str) {
-  for team in @teams_of(member) { @remove_member(edit tx, team, member) }
+  require member == tx.user_id
+
+  for team in @teams_of(member) {
+    invariant tx.user_id == member
+    invariant every id: Text {
+      if @teams.row(id) is not none { (old self).teams.row(id) is not none }
+    }
+
+    @remove_member(edit tx, team, member)
+  }
 }
 
 fn State.entry_count(self, team: Reader) -> Int {
@@ -113,7 +128,8 @@ pub State is saved_state.Stored {
     true_owner = teams.all_changes(before.teams, (team, _, row) => belongs_to(row, team))
       and memberships.all_changes(before.memberships, ((team, _), _, row) => belongs_to(row, team))
       and filters.all_changes(before.filters, ((team, _), _, row) => belongs_to(row, team))
-    tx.guard_rule("a row belongs to the team in its key", true_owner)
+    kept_true_owner = tx.keeps_rule("a row belongs to the team in its key", true_owner)
+    proved require kept_true_owner
 
     by_member = teams.all_changes(before.teams, (team, _, _) => may_manage(before, after, tx, team))
       and memberships.all_changes(before.memberships, ((team, member), _, row) => {
@@ -124,7 +140,9 @@ pub State is saved_state.Stored {
         may_manage(before, after, tx, team) or (row is none and after.has_member(team, tx.user_id))
       })
 
-    tx.guard_rule("only its members can change a team, or invite others to", by_member)
+    kept_by_member =
+      tx.keeps_rule("only its members can change a team, or invite others to", by_member)
+    proved require kept_by_member
 
     own_filters = filters.all_changes(before.filters, ((team, _), old_row, new_row) => {
       reader = private_rows.read_as(team)
@@ -133,12 +151,16 @@ pub State is saved_state.Stored {
         // can't keep its old gaps.
         (some(was), some(now)) if now.report is not none => tx.user_id == ""
           and was == Submission { ..now, report: none }
-        (_, now) =>
-          now?.report is none and (before.has_member(team, tx.user_id) or is_by_key(tx, team))
+        (_, now) => now?.report is none
+          and (before.has_member(team, tx.user_id) or is_by_key(tx.members, tx.user_id, team))
       }
     })
 
-    tx.guard_rule("only a team can change its filters, and only a scan their reports", own_filters)
+    kept_own_filters = tx.keeps_rule(
+      "only a team can change its filters, and only a scan their reports",
+      own_filters,
+    )
+    proved require kept_own_filters
 
     few_teams = memberships.all_changes(before.memberships, ((_, member), _, row) => {
       row is none or memberships.count_by(it => it.member, member) <= max_teams_per_member
@@ -193,6 +215,7 @@ fn uses_invitation(before: State, after: State, team: Str) -> Bool {
   after.invitations.count_under(team) < before.invitations.count_under(team)
 }
 
-fn is_by_key(tx: Tx, team: Str) -> Bool {
-  api_keys.list(tx.members, :team(team)).any(key => tx.user_id == "key:{key.id}")
+// True if `user_id` is one of the team's API keys.
+pub fn is_by_key(accounts: Members, user_id: Str, team: Str) -> Bool {
+  api_keys.list(accounts, :team(team)).any(key => user_id == "key:{key.id}")
 }

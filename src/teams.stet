@@ -57,7 +57,7 @@ fn list_members(caller: SignedIn<Text>, request: Request, team: Str) -> MembersR
 
 fn remove_member(caller: SignedIn<Text>, request: Request, team: Str, member: Str) -> Response {
   database.write(request, caller, (state, tx) => {
-    _ = access.viewer_for(state, caller, team)
+    access.permit_team_change(state, tx, team)
     if not state.has_member(team, member) { fail error.not_found() }
     state.remove_member(edit tx, team, member)
     tx.withhold_stored_responses(member)

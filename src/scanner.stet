@@ -12,8 +12,8 @@ import server/private_rows { Private }
 import server/saved_state { Tx }
 import server/work_queue
 import ./access
-import ./scan { Report }
-import ./state { database, State }
+import ./scan
+import ./state { database, State, Submission }
 
 const worker_count = 2
 const max_scans_in_queue = 256
@@ -31,10 +31,19 @@ ScanJobs is jobs.Queue {
   Value = ScanJob
 }
 
-// A result is none if the filter was replaced or deleted before its scan began.
-pub locked port Workers = work_queue.Queue<ScanJob, Frozen<Report>?>
+// A submission with its report. The type's claim is what carries that fact through the queues.
+pub type Scanned { submission: Submission }
+  claim @submission.report is not none and @submission.has_true_report()
 
-pub fn new_workers() -> work_queue.Queue<ScanJob, Frozen<Report>?> {
+fn Scanned.new(submission: Submission) -> Scanned {
+  report = Frozen.of(scan.scan(submission.filter))
+  Scanned { submission: Submission { ..submission, report } }
+}
+
+// A result is none if the filter was replaced or deleted before its scan began.
+pub locked port Workers = work_queue.Queue<ScanJob, Scanned?>
+
+pub fn new_workers() -> work_queue.Queue<ScanJob, Scanned?> {
   work_queue.new(2 * max_scans_in_queue)
 }
 
@@ -62,25 +71,25 @@ pub fn schedule(edit tx: Tx, job: ScanJob) {
   ScanJobs {}.add(edit tx, job.team, job)
 }
 
-fn wait_for_worker(job: ScanJob) -> Frozen<Report>? {
+fn wait_for_worker(job: ScanJob) -> Scanned? {
   // The queue takes turns by the task's tenant, which only a request has by itself. 0 means none.
   hash = sha256.sha256(job.team).be32(0) else panic("a hash has 32 bytes")
   runtime.set_tenant(Int(hash) + 1)
   work_queue.call(Workers, job)
 }
 
-fn work(job: ScanJob) -> Frozen<Report>? {
+fn work(job: ScanJob) -> Scanned? {
   submission = try access.awaiting_scan(database.state(), job.team, job.name, job.scan_id)
-  filter = submission.filter
-  cores.compute(() => Frozen.of(scan.scan(filter)))
-    else fail error.unavailable("the scan was stopped")
+  cores.compute(() => Scanned(submission)) else fail error.unavailable("the scan was stopped")
 }
 
-fn save(edit state: State, edit _tx: Tx, job: ScanJob, report: Frozen<Report>?) {
-  if report is none { return }
-
+fn save(edit state: State, edit _tx: Tx, job: ScanJob, outcome: Scanned?) {
   // The filter may have been replaced while it was being scanned.
-  var submission = access.awaiting_scan(state, job.team, job.name, job.scan_id) else return
-  submission.report = report
-  state.filters.put((job.team, job.name), Private(job.team, submission))
+  waiting = access.awaiting_scan(state, job.team, job.name, job.scan_id) else return
+  if outcome is some(scanned) and waiting == Submission { ..scanned.submission, report: none } {
+    state.filters.put((job.team, job.name), Private(job.team, scanned.submission))
+  } else {
+    // This keeps the job, which is tried again.
+    fail error.unavailable("the scan wasn't of the filter that's waiting")
+  }
 }

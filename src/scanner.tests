@@ -1,7 +1,6 @@
 import server/scenarios { Reply, TestClient, becomes_true, checkpoint, set_disk_fault, wait }
 import ./main
 import ./samples { filter_json, rule_json }
-import ./state { Submission }
 import ./scenes { create_team, scanned, sign_up }
 
 with scenarios
@@ -42,24 +41,37 @@ test "when submissions race, the report is that of the one that's kept" {
   })
 }
 
+fn submission(scan_id: Str, default: Str) -> Submission {
+  filter = Frozen.of(samples.sample_filter(default, []))
+  Submission { scan_id, submitted_at: Moment.epoch(), filter }
+}
+
 test "a report that comes after its filter was replaced or deleted is dropped" {
   var state = State {}, tx = saved_state.fake_tx("", Moment.epoch())
-  filter = Frozen.of(samples.sample_filter("deny", []))
-  state.filters.put(("red", "ci"), Private("red", Submission {
-    scan_id: "new",
-    submitted_at: tx.now,
-    filter,
-  }))
+  state.filters.put(("red", "ci"), Private("red", submission("new", "deny")))
 
   before = state.filters.all().to_list()
   for job in [
     ScanJob { team: "red", name: "ci", scan_id: "old" },
     ScanJob { team: "red", name: "gone", scan_id: "new" },
   ] {
-    save(edit state, edit tx, job, Frozen.of(scan.scan(filter)))
+    save(edit state, edit tx, job, Scanned(submission(job.scan_id, "deny")))
   }
 
   expect state.filters.all().to_list() == before
+}
+
+test "a job that comes back with no report, or with another filter's, is tried again" {
+  var state = State {}, tx = saved_state.fake_tx("", Moment.epoch())
+  state.filters.put(("red", "ci"), Private("red", submission("1", "deny")))
+  job = ScanJob { team: "red", name: "ci", scan_id: "1" }
+  for outcome in [none, some(Scanned(submission("1", "allow")))] {
+    expect save(edit state, edit tx, job, outcome) fails error.Error { status: 503, .. }
+    expect access.awaiting_scan(state, "red", "ci", "1") == submission("1", "deny")
+  }
+
+  save(edit state, edit tx, job, Scanned(submission("1", "deny")))
+  expect access.awaiting_scan(state, "red", "ci", "1") is none
 }
 
 test "whatever fails, a filter that was accepted gets scanned" {
@@ -94,7 +106,7 @@ test "a team can have 500 scans waiting, and that doesn't hold back another team
   schedule(edit tx, ScanJob { team: "blue", name: "ci", scan_id: "501" })
 }
 
-fn work_slowly(_job: ScanJob) -> Frozen<Report>? {
+fn work_slowly(_job: ScanJob) -> Scanned? {
   _ = tasks.sleep(1s)
   none
 }

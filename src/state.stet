@@ -29,6 +29,11 @@ pub data Submission {
   report: Frozen<Report>? = none,
 }
 
+// True unless it has a report that differs from what a scan of its filter returns.
+pub spec fn Submission.has_true_report(self) -> Bool {
+  if @report is some(report) and scan.scan(@filter) returns found { report.value == found }
+}
+
 pub data ByMember { member: store.Index<Text> }
 
 pub ByMember is store.Indexes<(Text, Text), Private<Membership>> {
@@ -54,6 +59,22 @@ pub type State {
 pub State is store.Tables
 
 pub const database = saved_state.Database<State>.new()
+
+// How claims name the submission that's stored under a team's id and a filter's name.
+pub spec fn State.stored(self, team: Str, name: Str) -> Submission? {
+  // A proof's texts can be of any length, and the program's can't.
+  if team.size > Size.max_items() or name.size > Size.max_items() { return none }
+  (try @filters.row((team, name))).read(private_rows.read_as(team))
+}
+
+// Every report is the scan of the very filter that it's stored with.
+pub spec fn State.has_true_reports(self) -> Bool {
+  every team: Text, name: Text {
+    if @stored(team, name) is some(submission) { submission.has_true_report() }
+  }
+}
+
+pub proof fn new_state_has_true_reports() { claim State {}.has_true_reports() }
 
 pub fn State.has_member(self, team: Str, member: Str) -> Bool { @memberships.has((team, member)) }
 
@@ -161,6 +182,11 @@ pub State is saved_state.Stored {
       own_filters,
     )
     proved require kept_own_filters
+
+    // This is only proved, and never runs, since a scan would hold up every other change.
+    if not tx.skips_proof {
+      proved require if before.has_true_reports() { after.has_true_reports() }
+    }
 
     few_teams = memberships.all_changes(before.memberships, ((_, member), _, row) => {
       row is none or memberships.count_by(it => it.member, member) <= max_teams_per_member

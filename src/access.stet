@@ -57,6 +57,9 @@ pub fn Viewer.open<T>(self, row: Private<T>) -> read T? {
 }
 
 pub fn Viewer.submission(self, state: State, name: Str) -> Submission {
+  claim succeeds == (state.stored(@reader.owner, name) is not none)
+  claim if succeeds { identical(some(result), state.stored(@reader.owner, name)) }
+
   row = error.found(state.filters.get((@reader.owner, name)))
   error.found(row.read(@reader))
 }

@@ -36,6 +36,16 @@ data Summary is Json {
 }
 
 fn summarize(name: Str, submission: Submission) -> Summary {
+  claim result.scan == submission.scan_id
+  claim match submission.report {
+    none => result.status is :pending and result.result is none
+    some(report) => result.status is :done
+      and result.result is some(shown)
+      and shown.gaps == report.gaps.size
+      and shown.calls == report.counts
+      and shown.max_number == report.max_number
+  }
+
   Summary {
     name,
     scan: submission.scan_id,

@@ -67,8 +67,10 @@ pub fn Viewer.submission(self, state: State, name: Str) -> Submission {
 // Returns the submission that a background scan is for, unless it has been replaced, deleted or
 // already scanned.
 pub fn awaiting_scan(state: State, team: Str, name: Str, scan_id: Str) -> Submission? {
-  claim if result is some(submission) {
-    submission.scan_id == scan_id and submission.report is none
+  claim match state.stored(team, name) {
+    some(latest) if latest.scan_id == scan_id and latest.report is none =>
+      identical(result, some(latest))
+    else => result is none
   }
 
   row = try state.filters.get((team, name))

@@ -3,13 +3,14 @@ import error
 import json { Json }
 import server/http { Accepted, Reply, Request, Response, SignedIn }
 import server/private_rows { Private }
+import server/saved_state { Tx }
 import server/verbs { Verbs }
 import ./access
 import ./call_table { Call, RawNumber, Token }
 import ./filter { Action, Filter }
 import ./scan { Counts }
 import ./scanner { ScanJob }
-import ./state { database, FilterName, Submission }
+import ./state { database, FilterName, State, Submission }
 
 pub fn add_routes(edit router: http.Router<Text>) {
   router.read("GET /teams/:team/filters", list)
@@ -67,17 +68,37 @@ fn submit(
   filter: Filter,
 ) -> Response {
   database.write(request, caller, (state, tx) => {
-    access.permit_filter_change(state, tx, team)
-    submission = Submission {
-      scan_id: tx.new_id(),
-      submitted_at: tx.now,
-      filter: Frozen.of(filter),
-    }
-
-    state.filters.put((team, name), Private(team, submission))
-    scanner.schedule(edit tx, ScanJob { team, name, scan_id: submission.scan_id })
-    Accepted(summarize(name, submission)).respond()
+    Accepted(summarize(name, replace_filter(edit state, edit tx, team, name, filter))).respond()
   })
+}
+
+fn replace_filter(
+  edit state: State,
+  edit tx: Tx,
+  team: Str,
+  name: Str,
+  filter: Filter,
+) -> Submission {
+  // The filter is stored as it was sent, with no report, and its scan is scheduled.
+  claim if succeeds {
+    identical(state.stored(team, name), some(result))
+      and identical(result.filter.value, filter)
+      and result.report is none
+  }
+
+  claim if succeeds {
+    any scanner.schedule(_, job) returned _ {
+      job == ScanJob { team, name, scan_id: result.scan_id }
+    }
+  }
+
+  claim state.filters.differs_only_at(old state.filters, (team, name))
+
+  access.permit_filter_change(state, tx, team)
+  submission = Submission { scan_id: tx.new_id(), submitted_at: tx.now, filter: Frozen.of(filter) }
+  state.filters.put((team, name), Private(team, submission))
+  scanner.schedule(edit tx, ScanJob { team, name, scan_id: submission.scan_id })
+  submission
 }
 
 data FiltersResponse is Json { filters: List<Summary> }

@@ -1,6 +1,6 @@
 import csv
 import json
-import server/scenarios { Reply, set_disk_fault }
+import server/scenarios { Reply, kill, set_disk_fault, start, wait }
 import ./main
 import ./samples { filter_json, rule_json }
 import ./scenes { create_team, scanned, sign_up }
@@ -110,3 +110,61 @@ test "a routine's name can't run as a formula, and a filter's can't break out of
     expect not sheet.header("content-disposition").contains("a\"")
   })
 }
+
+// Two teams use the same name, and one of them has a second filter.
+type Slot = red_ci | red_nightly | blue_ci
+type Step = submit(Slot) | delete(Slot) | pause | crash
+type Steps = List<Step> where it.size <= 10
+
+// Each submission has one gap, in a routine that's named after its step.
+fn filter_with_gap_in(routine: Str) -> Text {
+  table = "\{\"a\": \{\"alternate_abi\": true, \"routines\": [[0, \"{routine}\"]]}}"
+  filter_json("allow", [rule_json("a", 0, 0, "deny")], table)
+}
+
+test "a download is always of the latest submission, and there's one in the end" (steps: Steps) {
+  set_time_limit(2m)
+  scenarios.run(main.main, () => {
+    ann = sign_up("ann").client
+    (red, blue) = (create_team(ann), create_team(ann))
+    paths = ["{red}/filters/ci", "{red}/filters/nightly", "{blue}/filters/ci"]
+    var latest: [Text?; 3] = [none, none, none]
+
+    set_disk_fault(:slow(200ms))  // Later steps then often find a scan still pending.
+    for at, step in steps {
+      match step {
+        :submit(slot) => {
+          expect ann.put(paths[Int(slot)], filter_with_gap_in("step{at}")).status() == 202
+          latest[Int(slot)] = "step{at}"
+        }
+        :delete(slot) => {
+          expect ann.delete(paths[Int(slot)]).status()
+            == if latest[Int(slot)] is none { 404 } else { 204 }
+          latest[Int(slot)] = none
+        }
+        :pause => wait(2s)
+        :crash => {
+          kill()
+          start([])
+        }
+      }
+
+      for index, path in paths {
+        reply = ann.get("{path}/gaps.csv")
+        match latest[index] {
+          none => expect reply.status() == 404
+          some(_) if reply.status() == 409 => expect reply.text_at("error") == "scan_pending"
+          some(routine) => expect routines(reply) == [routine]
+        }
+      }
+    }
+
+    for index, path in paths {
+      routine = latest[index] else continue
+      _ = scanned(ann, path)
+      expect routines(ann.get("{path}/gaps.csv")) == [routine]
+    }
+  })
+}
+
+fn routines(reply: Reply) -> List<Text> { cells(reply)[1..].map(row => row[0]) }

@@ -64,6 +64,8 @@ pub fn add_background_work(edit router: http.Router<Text>) {
 
 // Call this in the change that saves the submission, so that a crash can't separate the two.
 pub fn schedule(edit tx: Tx, job: ScanJob) {
+  claim if succeeds { jobs.Queue.add(owner: job.team) called }
+
   if ScanJobs {}.count_for(tx, job.team) >= max_waiting_per_team {
     fail error.new(429, "the team has too many scans waiting", code: "too_many_scans")
   }
@@ -84,6 +86,11 @@ fn work(job: ScanJob) -> Scanned? {
 }
 
 fn save(edit state: State, edit _tx: Tx, job: ScanJob, outcome: Scanned?) {
+  // The job ends when this succeeds, and by then its filter has a report or has gone.
+  claim if succeeds and state.stored(job.team, job.name) is some(latest) {
+    latest.scan_id != job.scan_id or latest.report is not none
+  }
+
   // The filter may have been replaced while it was being scanned.
   waiting = access.awaiting_scan(state, job.team, job.name, job.scan_id) else return
   if outcome is some(scanned) and waiting == Submission { ..scanned.submission, report: none } {

@@ -2,6 +2,7 @@
 import error
 import json { Json }
 import server/http { Accepted, Reply, Request, Response, SignedIn }
+import server/members { Members }
 import server/private_rows { Private }
 import server/saved_state { Tx }
 import server/verbs { Verbs }
@@ -24,10 +25,10 @@ pub fn add_routes(edit router: http.Router<Text>) {
   })
 }
 
-type Status = pending | done
-data ScanResult { gaps: Int, max_number: Int, calls: Counts }
+pub type Status = pending | done
+pub data ScanResult { gaps: Int, max_number: Int, calls: Counts }
 
-data Summary is Json {
+pub data Summary is Json {
   name: Text,
   scan: Text,
   submitted_at: Moment,
@@ -37,7 +38,7 @@ data Summary is Json {
 }
 
 fn summarize(name: Str, submission: Submission) -> Summary {
-  claim result.scan == submission.scan_id
+  claim result.name == name and result.scan == submission.scan_id
   claim match submission.report {
     none => result.status is :pending and result.result is none
     some(report) => result.status is :done
@@ -101,39 +102,23 @@ fn replace_filter(
   submission
 }
 
-data FiltersResponse is Json { filters: List<Summary> }
-
+// Each GET only passes its inputs to a function that privacy.stet covers, so put new logic there.
 fn list(caller: SignedIn<Text>, request: Request, team: Str) -> FiltersResponse {
   accounts = database.members()
-  database.read(request, state => {
-    viewer = access.viewer_for_filters(state, accounts, caller, team)
-    names = state.filters.all().under(team).keys().map(key => key.1)
-    FiltersResponse { filters: names.map(name => summarize(name, viewer.submission(state, name))) }
-  })
+  database.read(request, state => summaries(state, accounts, caller, team))
 }
 
 fn show(caller: SignedIn<Text>, request: Request, team: Str, name: FilterName) -> Summary {
   accounts = database.members()
-  database.read(request, state => {
-    summarize(
-      name,
-      access.viewer_for_filters(state, accounts, caller, team).submission(state, name),
-    )
-  })
+  database.read(request, state => summary(state, accounts, caller, team, name))
 }
 
 fn show_source(caller: SignedIn<Text>, request: Request, team: Str, name: FilterName) -> Response {
   accounts = database.members()
-  database.read(request, state => {
-    submission = access.viewer_for_filters(state, accounts, caller, team).submission(state, name)
-    http.json(200, json.encode(submission.filter))
-  })
+  database.read(request, state => http.json(200, source(state, accounts, caller, team, name)))
 }
 
 data CallQuery is http.Query { token: Token, number: RawNumber }
-
-data Evaluation { action: Action, by: Text, routine: Text? }
-Evaluation is Json { writes_null = true }
 
 fn evaluate(
   caller: SignedIn<Text>,
@@ -143,16 +128,74 @@ fn evaluate(
   asked: CallQuery,
 ) -> Evaluation {
   accounts = database.members()
-  database.read(request, state => {
-    filter = access.viewer_for_filters(state, accounts, caller, team).submission(state, name).filter
-    call = Call { token: asked.token, number: asked.number }
-    verdict = filter.evaluate(call)
-    Evaluation {
-      action: verdict.action,
-      by: verdict.reason.label(),
-      routine: call_table.routine_of(filter.table, call),
+  call = Call { token: asked.token, number: asked.number }
+  database.read(request, state => evaluation(state, accounts, caller, team, name, call))
+}
+
+pub data FiltersResponse is Json { filters: List<Summary> }
+
+pub fn summaries(
+  state: State,
+  accounts: Members,
+  caller: SignedIn<Text>,
+  team: Str,
+) -> FiltersResponse {
+  claim if succeeds {
+    every shown in result.filters {
+      state.stored(team, shown.name) is some(latest) and shown.scan == latest.scan_id
     }
-  })
+  }
+
+  viewer = access.viewer_for_filters(state, accounts, caller, team)
+  names = state.filters.all().under(team).keys().map(key => key.1)
+  FiltersResponse { filters: names.map(name => summarize(name, viewer.submission(state, name))) }
+}
+
+pub fn summary(
+  state: State,
+  accounts: Members,
+  caller: SignedIn<Text>,
+  team: Str,
+  name: Str,
+) -> Summary {
+  summarize(name, access.viewer_for_filters(state, accounts, caller, team).submission(state, name))
+}
+
+pub fn source(
+  state: State,
+  accounts: Members,
+  caller: SignedIn<Text>,
+  team: Str,
+  name: Str,
+) -> Text {
+  json.encode(
+    access.viewer_for_filters(state, accounts, caller, team).submission(state, name).filter
+  )
+}
+
+pub data Evaluation { action: Action, by: Text, routine: Text? }
+Evaluation is Json { writes_null = true }
+
+pub fn evaluation(
+  state: State,
+  accounts: Members,
+  caller: SignedIn<Text>,
+  team: Str,
+  name: Str,
+  call: Call,
+) -> Evaluation {
+  claim if succeeds {
+    state.stored(team, name) is some(latest)
+      and result.action == latest.filter.evaluate(call).action
+  }
+
+  filter = access.viewer_for_filters(state, accounts, caller, team).submission(state, name).filter
+  verdict = filter.evaluate(call)
+  Evaluation {
+    action: verdict.action,
+    by: verdict.reason.label(),
+    routine: call_table.routine_of(filter.table, call),
+  }
 }
 
 fn delete(caller: SignedIn<Text>, request: Request, team: Str, name: FilterName) -> Response {

@@ -16,6 +16,7 @@ import ./filters
 import ./gaps
 import ./invitations
 import ./keys
+import ./privacy
 import ./scanner
 import ./state { database }
 import ./teams

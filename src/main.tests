@@ -42,13 +42,16 @@ test "no sequence of requests breaks a rule or panics" (seed: request_search.See
   request_search.run(with_server, seed, set_up_customer)
 }
 
-test "nobody else can tell that a team has a filter" {
+test "nobody else can tell that a team has a filter, gaps, another member or a key" {
   set_time_limit(5m)
   two_worlds.run(with_server, worlds => {
-    (ann, bo) = (sign_up("ann").client, set_up_customer("bo").people[0])
-    team = create_team(ann)
-    _ = worlds.secretly(owner: ann, outsiders: [bo, scenarios.anonymous()], () => {
-      ann.put("{team}/filters/ci", filter_json("allow", []))
+    (ann, cy) = (sign_up("ann").client, sign_up("cy").client)
+    (team, neighbors) = (create_team(ann), set_up_customer("bo").people)
+    _ = worlds.secretly(owner: ann, outsiders: neighbors + [scenarios.anonymous()], () => {
+      expect cy.post("{team}/members", scenes.invite(ann, team)).status() == 204
+      _ = create_key(ann, team)
+      _ = ann.put("{team}/filters/ci", filter_json("allow", [rule_json("x86_64", 59, 59, "deny")]))
+      scenes.scanned(ann, "{team}/filters/ci")
     })
   })
 }

@@ -1,0 +1,88 @@
+// Proves that a team's filters and gaps make no difference to what anyone outside it is sent.
+// Nothing calls this code.
+import csv
+import error
+import server/api_keys
+import server/http { SignedIn }
+import server/members { Members }
+import server/private_rows { Private }
+import ./call_table { Call }
+import ./filters { Evaluation, FiltersResponse, Summary }
+import ./gaps
+import ./state { State, Submission }
+
+// Every GET route that reads filters, with its inputs. Add a case for each new one.
+pub type Get =
+  | summaries
+  | summary(name: Text)
+  | source(name: Text)
+  | evaluation(name: Text, call: Call)
+  | sheet(name: Text, scan_id: Text?)
+
+type Outcome =
+  | summaries(FiltersResponse)
+  | summary(Summary)
+  | source(Text)
+  | evaluation(Evaluation)
+  | sheet(csv.Writer)
+  | refused(error.Error)
+
+fn outcome_of(
+  state: State,
+  accounts: Members,
+  caller: SignedIn<Text>,
+  team: Str,
+  get: Get,
+) -> Outcome {
+  reply_to(state, accounts, caller, team, get) catch refusal { :refused(refusal) }
+}
+
+fn reply_to(
+  state: State,
+  accounts: Members,
+  caller: SignedIn<Text>,
+  team: Str,
+  get: Get,
+) -> Outcome {
+  match get {
+    :summaries => :summaries(filters.summaries(state, accounts, caller, team))
+    :summary(name) => :summary(filters.summary(state, accounts, caller, team, name))
+    :source(name) => :source(filters.source(state, accounts, caller, team, name))
+    :evaluation(name, call) =>
+      :evaluation(filters.evaluation(state, accounts, caller, team, name, call))
+    :sheet(name, scan_id) => :sheet(gaps.sheet_for(state, accounts, caller, team, name, scan_id))
+  }
+}
+
+// Adding, changing or deleting one of `owner`'s filters changes no reply or refusal for an
+// outsider, whichever team they ask about.
+pub fn hidden_filter_changes_no_reply(
+  edit state: State,
+  accounts: Members,
+  caller: SignedIn<Text>,
+  asked_team: Str,
+  get: Get,
+  owner: Str,
+  name: Str,
+  other: Submission?,
+) -> ProofOnly<Bool> fails nothing {
+  claim result
+
+  // This doesn't ask access.stet, or a mistake there would change the rule along with the code.
+  if state.memberships.has((owner, caller.id)) or api_keys.team_of(accounts, caller) == owner {
+    return proof_only(true)
+  }
+
+  // A proof can't compare two walks of a table that has changed. `filters.summaries` claims instead
+  // that another team's list has only that team's filters, and main.tests compares the lists.
+  if get is :summaries and asked_team != owner { return proof_only(true) }
+
+  before = outcome_of(state, accounts, caller, asked_team, get)
+  match other {
+    some(submission) => state.filters.put((owner, name), Private(owner, submission))
+    none => state.filters.remove((owner, name))
+  }
+
+  after = outcome_of(state, accounts, caller, asked_team, get)
+  proof_only(identical(before, after))
+}

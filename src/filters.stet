@@ -158,6 +158,10 @@ pub fn summary(
   team: Str,
   name: Str,
 ) -> Summary {
+  claim if succeeds {
+    state.stored(team, name) is some(latest) and result == summarize(name, latest)
+  }
+
   summarize(name, access.viewer_for_filters(state, accounts, caller, team).submission(state, name))
 }
 

@@ -38,11 +38,19 @@ fn create(caller: SignedIn<Text>, request: Request, team: Str, new: NewKey) -> R
 data KeysResponse is Json { keys: List<api_keys.Key> }
 
 fn list(caller: SignedIn<Text>, team: Str) -> KeysResponse {
+  claim before api_keys.list(_, owner) {
+    owner is :team(id) and access.viewer_for(team: id) returned _
+  }
+
   _ = access.viewer_for(database.state(), caller, team)
   KeysResponse { keys: api_keys.list(database.members(), :team(team)) }
 }
 
 fn revoke(caller: SignedIn<Text>, request: Request, team: Str, key: Str) -> Response {
+  claim before api_keys.revoke(_, owner, _, _) {
+    owner is :team(id) and access.permit_team_change(team: id) returned _
+  }
+
   database.write(request, caller, (state, tx) => {
     access.permit_team_change(state, tx, team)
     api_keys.revoke(edit tx, :team(team), key)

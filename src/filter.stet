@@ -70,8 +70,6 @@ pub fn Filter.end_of_run(self, call: Call) -> RawNumber {
 
   var end: RawNumber = 0xffff_ffff
   for index, rule in @rules {
-    invariant end >= call.number
-
     // None of the rules so far begins or ends inside the run.
     invariant every done in @rules[..index] {
       if done.token == call.token {

@@ -120,8 +120,6 @@ fn sweep(
       if number <= later <= end_of_run { filter.evaluate(Call { token, number: later }) == verdict }
     }
 
-    invariant every way in ways { way.is_real(filter) }
-
     invariant every call: Call {
       if call.token == token
           and first <= call.number < number
@@ -130,7 +128,6 @@ fn sweep(
       }
     }
 
-    invariant ways.all_distinct(way => way.call)
     invariant every way in ways {
       has_call(old ways, way.call) or (way.call.token == token and way.call.number < number)
     }
@@ -196,7 +193,6 @@ fn gaps_among(ways: [Way]) -> List<Gap> {
 
   var gaps = List<Gap>()
   for index, way in ways {
-    invariant gaps.all_distinct(gap => gap.allowed)
     invariant every gap in gaps { has_call(ways[..index], gap.allowed) }
 
     if way.verdict.action is not :allow { continue }

@@ -55,6 +55,28 @@ test "only a member can invite, and a team has at most 500 open invitations" {
   expect not is_allowed("bo", state => add_invitations(edit state, 1))
 }
 
+// Returns whether Bo may use up one of red's invitations while making this edit.
+fn may_with_invitation(make_edit: fn(edit State)) -> Bool {
+  is_allowed_after(state => add_invitations(edit state, 1), "bo", state => {
+    state.invitations.remove(("red", sha256.sha256("0")))
+    make_edit(edit state)
+  })
+}
+
+test "an invitation lets its user add themselves, and do nothing else" {
+  expect may_with_invitation(state => join(edit state, "red", "bo"))
+  expect not may_with_invitation(_ => {})
+  expect not may_with_invitation(state => {
+    join(edit state, "red", "bo")
+    match each(0..4) {
+      0 => join(edit state, "red", "cy")
+      1 => state.memberships.remove(("red", "ann"))
+      2 => state.teams.put("red", Private("red", Team { name: "Mine" }))
+      else => add_filters(edit state, 1)
+    }
+  })
+}
+
 fn add_invitations(edit state: State, count: Int) {
   for i in 0..count {
     invitation = Invitation { expires_at: Moment.epoch() }
@@ -80,6 +102,16 @@ test "only a team can change its filters, and it has at most 100" {
   expect is_allowed("ann", state => add_filters(edit state, 100))
   expect not is_allowed("ann", state => add_filters(edit state, 101))
   expect not is_allowed(each("bo", "", "key:1"), state => add_filters(edit state, 1))
+}
+
+test "only a team can delete its filters" {
+  user_id = each("ann", "bo", "", "key:1")
+  is_deleted = is_allowed_after(
+    state => add_filters(edit state, 1),
+    user_id,
+    state => state.filters.remove(("red", "0")),
+  )
+  expect is_deleted == (user_id == "ann")
 }
 
 fn may_replace(user_id: Str, was: Submission, now: Submission) -> Bool {

@@ -9,7 +9,8 @@
   set is scanned and counted, but reaches no routine, so it's never part of a gap.
 
 ## Rules that must always hold
-1. Every gap that we're shown is real: the same routine is denied one way and allowed another.
+1. Every gap that we're shown is real: the same routine is denied one way and allowed another. No
+   allowed call is listed twice.
 2. No gap is missed. The scan tries every declared token and every number from zero to the table's
    maximum, with bit 30 clear and set.
 3. A call gets the action of the first rule that matches it, or else the default.

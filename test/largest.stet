@@ -1,10 +1,10 @@
 // Runs the largest filter through the built server, for what a simulation can't show: real time and
 // memory limits, and a real kill in the middle of a scan.
 import exec
-import json { Json }
-import settings
+import json
 import tasks
 import web
+import ./steps { Counts, ScanResult, smallest_filter, submit, wait_for_scans }
 
 const token_count = 32
 const routines_per_token = 2048
@@ -33,60 +33,19 @@ fn largest_filter() -> Text {
   "\{\"default\":\"allow\",\"rules\":[{rules.join(",")}],\"table\":\{{table.join(",")}}}"
 }
 
-const smallest_filter =
-  `{"default":"deny","rules":[],"table":{"a":{"alternate_abi":true,"routines":[]}}}`
-
-data Joined is Json { token: Text }
-data Team is Json { id: Text }
-data Counts { allowed: Int, denied: Int }
-data ScanResult { gaps: Int, calls: Counts }
-data Summary is Json { result: ScanResult? }
-data Summaries is Json { filters: List<Summary> }
-
-fn start() -> exec.Child {
-  program = settings.program("PROGRAM") else panic("PROGRAM isn't set")
-  options = exec.Start { output: :pipe, error: :inherit, overrides: exec.any_environment() }
-  :started(server) = exec.start(program, options) else panic("the server didn't start")
-  if Exec.stream(server, :output)?.next() is none { panic("the server didn't start") }
-  server
-}
-
-fn submit(api: web.Client, team: Str, name: Str, filter: Str) {
-  _ = api.request("/teams/{team}/filters/{name}", web.Request {
-    method: "PUT",
-    body: :bytes("application/json", filter.bytes),
-  })
-}
-
-fn count_pending(api: web.Client, team: Str) -> Int {
-  api.get_json<Summaries>("/teams/{team}/filters").filters.count(it => it.result is none)
-}
-
-fn wait_for_scans(api: web.Client, team: Str) {
-  for _ in 0..6000 {
-    if count_pending(api, team) == 0 { return }
-    _ = tasks.sleep(20ms)
-  }
-
-  panic("the scans didn't finish")
-}
-
 fn main() {
-  url = settings.url("URL") else panic("URL isn't set")
-  var api = web.Client { site: web.site(url) }, server = start()
-  joined = api.post_json<Joined>("/join", `{"name": "ann", "password": "a long password"}`)
-  api.auth = web.bearer_from_secret(copy joined.token, url)
-  busy = api.post_json<Team>("/teams", `{"name": "Busy"}`).id
-  quiet = api.post_json<Team>("/teams", `{"name": "Quiet"}`).id
+  var server = steps.start()
+  api = steps.sign_up("ann")
+  (busy, quiet) = (steps.create_team(api), steps.create_team(api))
 
   largest = largest_filter()
   tasks.each_index(backlog, i => submit(api, busy, "{i}", largest))
   submit(api, quiet, "small", smallest_filter)
   wait_for_scans(api, quiet)
-  if count_pending(api, busy) == 0 { panic("one team waited for all of another's scans") }
+  if steps.count_pending(api, busy) == 0 { panic("one team waited for all of another's scans") }
 
   _ = exec.stop(server, :kill, 0s)
-  server = start()
+  server = steps.start()
   wait_for_scans(api, busy)
 
   gaps = token_count * routines_per_token * 2 - 2
@@ -95,7 +54,7 @@ fn main() {
     calls: Counts { allowed: (token_count << 21) - 4096, denied: 4096 },
   }
 
-  summaries = api.get_json<Summaries>("/teams/{busy}/filters").filters
+  summaries = steps.summaries(api, busy)
   if summaries.count(it => it.result == expected) != backlog { panic("a report is wrong") }
 
   sheet = api.request("/teams/{busy}/filters/0/gaps.csv", web.Request { max_body: 64 << 20 })

@@ -1,0 +1,61 @@
+// Steps that the scripts share.
+import exec
+import json { Json }
+import settings
+import tasks
+import web
+
+pub const smallest_filter =
+  `{"default":"deny","rules":[],"table":{"a":{"alternate_abi":true,"routines":[]}}}`
+
+data Joined is Json { token: Text }
+data Team is Json { id: Text }
+pub data Counts { allowed: Int, denied: Int }
+pub data ScanResult { gaps: Int, calls: Counts }
+pub data Summary { result: ScanResult? }
+data Summaries is Json { filters: List<Summary> }
+
+pub fn start() -> exec.Child {
+  program = settings.program("PROGRAM") else panic("PROGRAM isn't set")
+  options = exec.Start { output: :pipe, error: :inherit, overrides: exec.any_environment() }
+  :started(server) = exec.start(program, options) else panic("the server didn't start")
+  if Exec.stream(server, :output)?.next() is none { panic("the server didn't start") }
+  server
+}
+
+pub fn sign_up(name: Str) -> web.Client {
+  url = settings.url("URL") else panic("URL isn't set")
+  var api = web.Client { site: web.site(url) }
+  body = json.object().put("name", name).put("password", "a long password").finish()
+  api.auth = web.bearer_from_secret(api.post_json<Joined>("/join", body).token, url)
+  api
+}
+
+// Returns the new team's id.
+pub fn create_team(api: web.Client) -> Text {
+  api.post_json<Team>("/teams", `{"name": "Builds"}`).id
+}
+
+pub fn submit(api: web.Client, team: Str, name: Str, filter: Str) {
+  _ = api.request("/teams/{team}/filters/{name}", web.Request {
+    method: "PUT",
+    body: :bytes("application/json", filter.bytes),
+  })
+}
+
+pub fn summaries(api: web.Client, team: Str) -> List<Summary> {
+  api.get_json<Summaries>("/teams/{team}/filters").filters
+}
+
+pub fn count_pending(api: web.Client, team: Str) -> Int {
+  summaries(api, team).count(it => it.result is none)
+}
+
+pub fn wait_for_scans(api: web.Client, team: Str) {
+  for _ in 0..6000 {
+    if count_pending(api, team) == 0 { return }
+    _ = tasks.sleep(20ms)
+  }
+
+  panic("the scans didn't finish")
+}

@@ -1,7 +1,7 @@
 import json
 import server/scenarios { kill, start, stored_rows }
 import ./main
-import ./samples { filter_json, rule_json, sample_filter }
+import ./samples { Shape, filter_json, rule_json, sample_filter }
 import ./scenes { create_team, sign_up }
 
 with scenarios
@@ -64,6 +64,14 @@ test "a rule for a token that isn't declared is pointed out" {
     reply = ann.put("{create_team(ann)}/filters/ci", filter_json("allow", rules))
     expect reply.json_at("undeclared_tokens") == `["x86-64"]`
   })
+}
+
+// A team's list has up to 100 summaries, and a script polls for one.
+test "a summary is short, however large its filter is" (shape: Shape, name: FilterName) {
+  filter = Frozen.of(shape.filter())
+  report = Frozen.of(scan.scan(filter))
+  submission = Submission { scan_id: "1", submitted_at: Moment.epoch(), filter, report }
+  expect json.encode(summarize(name, submission)).size <= 16_000
 }
 
 test "a team's filters are deleted with it" {

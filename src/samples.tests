@@ -1,6 +1,7 @@
 // Filters that several files' tests use.
 import json
-import ./filter { Filter }
+import ./call_table { Architecture, CallNumber, Routine, Token }
+import ./filter { Filter, Rule }
 
 pub const sample_table = `
   {
@@ -19,4 +20,41 @@ pub fn filter_json(default: Str, rules: [Text], table: Str = sample_table) -> Te
 
 pub fn sample_filter(default: Str, rules: [Text], table: Str = sample_table) -> Filter {
   json.decode<Filter>(filter_json(default, rules, table))
+}
+
+type NameSize = Int where 1 <= it <= 64
+type TokenCount = Int where 1 <= it <= 32
+type RoutineCount = Int where 1 <= it <= 100
+type RuleCount = Int where 0 <= it <= 4095
+
+// The sizes of a filter's parts, for tests of what it costs. A drawn `Filter` would be too small.
+pub data Shape {
+  tokens: TokenCount,
+  token_size: NameSize,
+  routines_per_token: RoutineCount,
+  routine_size: NameSize,
+  undeclared_tokens: RuleCount,
+  needs_escapes: Bool,
+}
+
+fn Shape.name(self, index: Int, size: NameSize) -> Text {
+  "{index}".pad_start(size, if @needs_escapes { '\u{1}' } else { 'n' })
+}
+
+// It denies the first token's plain numbers, so every other call that reaches a routine is a gap.
+pub fn Shape.filter(self) -> Filter {
+  routines = Map<CallNumber, Routine>.of_pairs(
+    List.filled_by(@routines_per_token, i => (CallNumber(i), Routine(@name(i, @routine_size))))
+  )
+
+  table = Map<Token, Architecture>.of_pairs(List.filled_by(@tokens, i => {
+    (Token(@name(i, @token_size)), Architecture { alternate_abi: true, routines })
+  }))
+
+  rules = List.filled_by(1 + @undeclared_tokens, i => {
+    token = @name(if i == 0 { 0 } else { @tokens + i }, @token_size)
+    Rule { token, from: 0, to: @routines_per_token, action: :deny }
+  })
+
+  Filter { default: :allow, rules, table }
 }

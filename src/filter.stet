@@ -88,15 +88,26 @@ pub fn Filter.end_of_run(self, call: Call) -> RawNumber {
   end
 }
 
-// Returns the tokens that rules name and the table doesn't. Those rules have no effect, which is
-// worth telling the team, since a misspelled rule denies nothing and so leaves no gap to find.
-pub fn Filter.undeclared_tokens(self) -> List<Text> {
-  var tokens = Set<Text>()
-  for rule in @rules {
-    if not @table.has(rule.token) { tokens.add(rule.token) }
+// Returns the first 32 tokens that rules name and the table doesn't, which is as many as a table
+// can declare. Those rules have no effect, which is worth telling the team, since a misspelled rule
+// denies nothing and so leaves no gap to find.
+pub fn Filter.first_undeclared_tokens(self) -> List<Text> {
+  claim result.size <= 32
+  claim every token in result {
+    not @table.has(token) and any rule in @rules { rule.token == token }
   }
 
-  tokens.keys()
+  claim if result.size < 32 {
+    every rule in @rules { @table.has(rule.token) or result.has(rule.token) }
+  }
+
+  var tokens = List<Text>()
+  for rule in @rules {
+    if tokens.size == 32 { break }
+    if not @table.has(rule.token) { tokens.push_unique(rule.token) }
+  }
+
+  tokens
 }
 
 // Returns how many rules and routines it lists, which is roughly what it and its gaps cost to keep.

@@ -34,3 +34,10 @@ test "the bit reaches the same routine only on the architecture that has it" {
   expect call_table.routine_of(table, Call { token: "arm", number: 59 }) is none
   expect call_table.max_number(table) == 101
 }
+
+test "the first 32 undeclared tokens are found, however often the rules repeat them" {
+  count = each(31, 32, 33)
+  rules = List.filled_by(count * 2, i => rule_json("t{i / 2}", 0, 0, "deny"))
+  expect sample_filter("allow", rules).first_undeclared_tokens()
+    == List.filled_by(min(count, 32), i => "t{i}")
+}

@@ -39,6 +39,7 @@ pub data Summary is Json {
 
 fn summarize(name: Str, submission: Submission) -> Summary {
   claim result.name == name and result.scan == submission.scan_id
+  claim result.undeclared_tokens == submission.filter.first_undeclared_tokens()
   claim match submission.report {
     none => result.status is :pending and result.result is none
     some(report) => result.status is :done
@@ -52,7 +53,7 @@ fn summarize(name: Str, submission: Submission) -> Summary {
     name,
     scan: submission.scan_id,
     submitted_at: submission.submitted_at,
-    undeclared_tokens: submission.filter.undeclared_tokens(),
+    undeclared_tokens: submission.filter.first_undeclared_tokens(),
     status: if submission.report is none { :pending } else { :done },
     result: submission.report.map(report => {
       ScanResult { gaps: report.gaps.size, max_number: report.max_number, calls: report.counts }

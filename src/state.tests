@@ -1,6 +1,7 @@
 // These tests break each rule in `State.rules` on purpose, which the routes never do.
+import bytes
 import sha256
-import ./samples { sample_filter }
+import ./samples { Shape, sample_filter }
 
 fn add_team(edit state: State, team: Str, founder: Str) {
   state.teams.insert(team, Private(team, Team { name: "Builds" }))
@@ -152,4 +153,15 @@ test "a team's filters list at most 1,000,000 rules and routines" {
   )
 
   expect is_kept == (rule_count == 0)
+}
+
+fn memory_size<T: Owned>(value: T) -> Int { bytes.memory_size(value) else panic("it's only data") }
+
+// The quota is checked before the scan, so it has to cover whatever the scan adds. That may be
+// another copy of the filter's names, and 128 bytes for each entry.
+test "a scanned filter takes no more memory than its quota allows for" (shape: Shape) {
+  filter = Frozen.of(Shape { ..shape, undeclared_tokens: 0 }.filter())
+  pending = Submission { ..submission(), filter }
+  done = Submission { ..pending, report: Frozen.of(scan.scan(filter)) }
+  expect memory_size(done) <= 2 * memory_size(pending) + 128 * filter.entry_count()
 }

@@ -44,7 +44,7 @@ fn summarize(name: Str, submission: Submission) -> Summary {
     none => result.status is :pending and result.result is none
     some(report) => result.status is :done
       and result.result is some(shown)
-      and shown.gaps == report.gaps.size
+      and shown.gaps == report.gaps.items().size
       and shown.calls == report.counts
       and shown.max_number == report.max_number
   }
@@ -56,7 +56,7 @@ fn summarize(name: Str, submission: Submission) -> Summary {
     undeclared_tokens: submission.filter.first_undeclared_tokens(),
     status: if submission.report is none { :pending } else { :done },
     result: submission.report.map(report => {
-      ScanResult { gaps: report.gaps.size, max_number: report.max_number, calls: report.counts }
+      ScanResult { gaps: report.gaps.size(), max_number: report.max_number, calls: report.counts }
     }),
   }
 }

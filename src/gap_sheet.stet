@@ -3,6 +3,7 @@ import csv
 import system
 import ./call_table { Call, alternate_abi_bit }
 import ./filter { Reason }
+import ./gap_list { GapList }
 import ./scan { Gap }
 
 // The sheet as README.md describes it. This shares nothing with the code that writes it.
@@ -46,22 +47,22 @@ pub spec fn shows(text: [u8], gaps: [Gap]) -> Bool {
     }
 }
 
-pub fn of(gaps: [Gap]) -> csv.Writer {
-  claim shows(result.pending_text(), gaps)
+pub fn of(gaps: GapList) -> csv.Writer {
+  claim shows(result.pending_text(), gaps.items())
 
   // The library proves that no cell in such a sheet can run as a formula.
   claim result.is_for_spreadsheet()
 
-  spec table = expected_rows(gaps)
+  spec table = expected_rows(gaps.items())
   var sheet = csv.Writer.for_people(',')
   sheet.write_row(header())
   proof csv.written_table_grows(sheet.pending_text(), "", table, 0, sheet)
-  for index, gap in gaps {
+  for index in 0..gaps.size() {
     invariant sheet.escapes_formulas() and sheet.separator_byte() == ','
     invariant csv.is_written_table(sheet.pending_text(), table[..index + 1], ',', true)
 
     spec before = sheet.pending_text()
-    sheet.write_row(row_of(gap))
+    sheet.write_row(row_of(gaps.at(index)))
     proof csv.written_table_grows(sheet.pending_text(), before, table, index + 1, sheet)
   }
 

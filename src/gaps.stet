@@ -53,7 +53,7 @@ pub fn sheet_for(
       and state.has_true_reports()
       and state.stored(team, name) is some(latest)
       and scan.scan(latest.filter) returns found {
-    gap_sheet.shows(result.pending_text(), found.gaps)
+    gap_sheet.shows(result.pending_text(), found.gaps.items())
   }
 
   submission = access.viewer_for_filters(state, accounts, caller, team).submission(state, name)

@@ -1,8 +1,10 @@
 // Tries every call against a filter, to find the routines that it denies one way and allows
 // another.
 import json { Json }
+import server/store
 import ./call_table { Call, CallNumber, RawNumber, Routine, Token, alternate_abi_bit, routine_of }
 import ./filter { Filter, Reason, Verdict }
+import ./gap_list { GapList }
 
 // A call that the filter allows, though it denies another call that reaches the same routine. If it
 // denies several, `denied` is the first that the scan came to.
@@ -17,7 +19,20 @@ pub data Gap {
 // How many of the scanned calls got each action, whether or not they reach a routine.
 pub data Counts is Json { allowed: Int = 0, denied: Int = 0, trapped: Int = 0 }
 
-pub data Report { max_number: CallNumber, counts: Counts, gaps: List<Gap> }
+pub data Report { max_number: CallNumber, counts: Counts, gaps: GapList }
+
+pub Report is store.Row {
+  version = 2
+  fn upgrade(take old: ReportV1) -> Report {
+    Report { max_number: old.max_number, counts: old.counts, gaps: GapList(old.gaps) }
+  }
+}
+
+// A report as it was first stored. It had at most two gaps for each routine of each token.
+data ReportV1 { max_number: CallNumber, counts: Counts, gaps: List<Gap> }
+  where gaps.size <= 2 * 2048 * 32
+
+pub ReportV1 is store.Row
 
 // A call that reaches a routine, and what the filter does with it.
 data Way { call: Call, routine: Routine, verdict: Verdict }
@@ -41,7 +56,7 @@ spec fn has_call(ways: [Way], call: Call) -> Bool {
 
 pub fn scan(filter: Filter) -> Report {
   // Every gap is real.
-  claim every gap in result.gaps { gap.is_real(filter) }
+  claim every gap in result.gaps.items() { gap.is_real(filter) }
 
   // No gap is missed. This speaks of all possible calls, and not only those that the scan tries.
   claim every allowed: Call, denied: Call {
@@ -49,12 +64,12 @@ pub fn scan(filter: Filter) -> Report {
         and routine_of(filter.table, allowed) == routine_of(filter.table, denied)
         and filter.evaluate(allowed).action is :allow
         and filter.evaluate(denied).action is :deny {
-      any gap in result.gaps { gap.allowed == allowed }
+      any gap in result.gaps.items() { gap.allowed == allowed }
     }
   }
 
   // No allowed call is listed twice, so the number of gaps is the number of ways around a denial.
-  claim result.gaps.all_distinct(gap => gap.allowed)
+  claim result.gaps.items().all_distinct(gap => gap.allowed)
 
   claim result.max_number == call_table.max_number(filter.table)
   claim result.counts.total() == filter.table.size * 2 * (result.max_number + 1)
@@ -75,7 +90,7 @@ pub fn scan(filter: Filter) -> Report {
     sweep(filter, token, alternate_abi_bit, alternate_abi_bit + highest, edit counts, edit ways)
   }
 
-  Report { max_number: highest, counts, gaps: gaps_among(ways) }
+  Report { max_number: highest, counts, gaps: GapList(gaps_among(ways)) }
 }
 
 // Counts each of a token's calls from `first` to `last`, and adds those that reach a routine.

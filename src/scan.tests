@@ -4,8 +4,10 @@ import ./samples { rule_json, sample_filter }
 
 const bit = 0x4000_0000
 
+fn GapList.unpacked(self) -> List<Gap> { List.filled_by(@size(), index => @at(index)) }
+
 fn ways_around(filter: Filter) -> List<(Text, Text, Int)> {
-  scan(filter).gaps.map(gap => (gap.routine, gap.allowed.token, gap.allowed.number))
+  scan(filter).gaps.unpacked().map(gap => (gap.routine, gap.allowed.token, gap.allowed.number))
 }
 
 test "a denied routine is found behind the alternate-ABI bit and behind another token" {
@@ -48,7 +50,7 @@ test "two numbers of one token can reach the same routine" {
 
 test "a table with no routines has no gaps" {
   filter = sample_filter("allow", [], `{"arm": {"alternate_abi": true, "routines": []}}`)
-  expect scan(filter) == Report { max_number: 0, counts: Counts { allowed: 2 }, gaps: [] }
+  expect scan(filter) == Report { max_number: 0, counts: Counts { allowed: 2 }, gaps: GapList([]) }
 }
 
 // The model's world is small, so that rules and routines often overlap. The table declares x86 and
@@ -126,10 +128,17 @@ test "a scan agrees with a plain model" (
     if denied is some(first) { expected.push((allowed.call, first.call)) }
   }
 
-  expect report.gaps.map(gap => (gap.allowed, gap.denied)) == expected
+  expect report.gaps.unpacked().map(gap => (gap.allowed, gap.denied)) == expected
   expect report.counts == Counts {
     allowed: tried.count(it => it.action is :allow),
     denied: tried.count(it => it.action is :deny),
     trapped: tried.count(it => it.action is :trap),
   }
+}
+
+test "a report that was stored before gaps were packed still has them all" {
+  report = scan(sample_filter("allow", [rule_json("x86_64", 0, 59, "deny")]))
+  gaps = report.gaps.unpacked()
+  upgraded = Report.upgrade(ReportV1 { max_number: 101, counts: report.counts, gaps })
+  expect gaps.size == 4 and upgraded == report
 }

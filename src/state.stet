@@ -115,6 +115,10 @@ pub fn State.remove_member(edit self, edit tx: Tx, team: Str, member: Str) {
   _ = @filters.remove_range(:under(team))
 }
 
+spec fn State.has_team_with(self, team: Str, member: Str) -> Bool {
+  @teams.row(team) is not none and @memberships.row((team, member)) is not none
+}
+
 // The library calls this as the member whose account was deleted.
 pub fn State.leave_all_teams(edit self, edit tx: Tx, member: Str) {
   require member == tx.user_id
@@ -123,6 +127,21 @@ pub fn State.leave_all_teams(edit self, edit tx: Tx, member: Str) {
     invariant tx.user_id == member
     invariant every id: Text {
       if @teams.row(id) is not none { (old self).teams.row(id) is not none }
+    }
+
+    // Only the member's own teams change.
+    invariant every id: Text {
+      (old self).has_team_with(id, member) or identical(@teams.row(id), (old self).teams.row(id))
+    }
+
+    invariant every key: (Text, Text) {
+      (old self).has_team_with(key.0, member)
+        or identical(@memberships.row(key), (old self).memberships.row(key))
+    }
+
+    invariant every key: (Text, [u8; 32]) {
+      (old self).has_team_with(key.0, member)
+        or identical(@invitations.row(key), (old self).invitations.row(key))
     }
 
     @remove_member(edit tx, team, member)

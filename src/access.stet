@@ -49,19 +49,18 @@ pub fn permit_filter_change(state: State, tx: Tx, team: Str) {
   if not is_by_key(tx.members, tx.user_id, team) { permit_team_change(state, tx, team) }
 }
 
-// Returns none if the row is another team's.
-pub fn Viewer.open<T>(self, row: Private<T>) -> read T? {
-  claim (result is not none) == (row.owner == @reader.owner)
+// `row` has to be stored under the viewer's team, so `State.rules` has made sure that it's theirs.
+pub fn Viewer.open<T>(self, row: Private<T>) -> read T {
+  claim row.owner == @reader.owner
 
-  row.read(@reader)
+  row.read(@reader) else panic("a row belongs to the team in its key")
 }
 
 pub fn Viewer.submission(self, state: State, name: Str) -> Submission {
   claim succeeds == (state.stored(@reader.owner, name) is not none)
   claim if succeeds { identical(some(result), state.stored(@reader.owner, name)) }
 
-  row = error.found(state.filters.get((@reader.owner, name)))
-  error.found(row.read(@reader))
+  @open(error.found(state.filters.get((@reader.owner, name))))
 }
 
 // Returns the submission that a background scan is for, unless it has been replaced, deleted or

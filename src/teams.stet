@@ -32,7 +32,7 @@ fn list(caller: SignedIn<Text>, request: Request) -> TeamsResponse {
     teams = state.teams_of(caller.id).map(id => {
       viewer = access.viewer_for(state, caller, id)
       row = state.teams.get(id) else panic("a team that has members exists")
-      TeamResponse { id, name: error.found(viewer.open(row)?.name) }
+      TeamResponse { id, name: viewer.open(row).name }
     })
 
     TeamsResponse { teams }
@@ -48,7 +48,7 @@ fn list_members(caller: SignedIn<Text>, request: Request, team: Str) -> MembersR
     viewer = access.viewer_for(state, caller, team)
     members = state.memberships.all().under(team).to_list().filter_map((((_, id), row)) => {
       account = try accounts.get(id)  // A deleted account's memberships end a moment after it.
-      MemberResponse { id, name: account.name, joined_at: (try viewer.open(row)).joined_at }
+      MemberResponse { id, name: account.name, joined_at: viewer.open(row).joined_at }
     })
 
     MembersResponse { members }

@@ -20,6 +20,11 @@ pub fn viewer_for(state: State, caller: SignedIn<Text>, team: Str) -> Viewer {
   Viewer { reader: private_rows.read_as(team) }
 }
 
+// How claims say that the caller is one of the team's members or keys.
+pub spec fn is_insider(state: State, accounts: Members, caller: SignedIn<Text>, team: Str) -> Bool {
+  state.memberships.row((team, caller.id)) is not none or api_keys.team_of(accounts, caller) == team
+}
+
 // Like `viewer_for`, but it also lets in the team's own keys.
 pub fn viewer_for_filters(
   state: State,
@@ -27,8 +32,7 @@ pub fn viewer_for_filters(
   caller: SignedIn<Text>,
   team: Str,
 ) -> Viewer {
-  claim succeeds
-    == (state.has_member(team, caller.id) or api_keys.team_of(accounts, caller) == team)
+  claim succeeds == is_insider(state, accounts, caller, team)
   claim if succeeds { result.reader.owner == team }
 
   if api_keys.team_of(accounts, caller) != team { return viewer_for(state, caller, team) }

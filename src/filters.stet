@@ -141,6 +141,8 @@ pub fn summaries(
   caller: SignedIn<Text>,
   team: Str,
 ) -> FiltersResponse {
+  claim succeeds == access.is_insider(state, accounts, caller, team)
+  claim if succeeds { result.filters.size == state.filters.count_under(team) }
   claim if succeeds {
     every shown in result.filters {
       state.stored(team, shown.name) is some(latest) and shown.scan == latest.scan_id
@@ -159,6 +161,9 @@ pub fn summary(
   team: Str,
   name: Str,
 ) -> Summary {
+  claim succeeds
+    == (access.is_insider(state, accounts, caller, team) and state.stored(team, name) is not none)
+
   claim if succeeds {
     state.stored(team, name) is some(latest) and result == summarize(name, latest)
   }
@@ -189,9 +194,14 @@ pub fn evaluation(
   name: Str,
   call: Call,
 ) -> Evaluation {
+  claim succeeds
+    == (access.is_insider(state, accounts, caller, team) and state.stored(team, name) is not none)
+
   claim if succeeds {
     state.stored(team, name) is some(latest)
       and result.action == latest.filter.evaluate(call).action
+      and result.by == latest.filter.evaluate(call).reason.label()
+      and result.routine == call_table.routine_of(latest.filter.table, call)
   }
 
   filter = access.viewer_for_filters(state, accounts, caller, team).submission(state, name).filter

@@ -1,7 +1,6 @@
 // The download of a filter's gaps.
 import csv
 import error
-import server/api_keys
 import server/http { Request, Response, SignedIn }
 import server/members { Members }
 import server/sheets
@@ -43,7 +42,7 @@ pub fn sheet_for(
 ) -> csv.Writer {
   // The team gets a sheet as soon as the scan is done, unless it asks for another scan's.
   claim succeeds
-    == ((state.has_member(team, caller.id) or api_keys.team_of(accounts, caller) == team)
+    == (access.is_insider(state, accounts, caller, team)
       and state.stored(team, name) is some(latest)
       and latest.report is not none
       and (scan_id is none or scan_id == latest.scan_id))

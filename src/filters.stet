@@ -151,6 +151,9 @@ pub fn summaries(
 
   viewer = access.viewer_for_filters(state, accounts, caller, team)
   names = state.filters.all().under(team).keys().map(key => key.1)
+
+  // So no lookup below can fail.
+  prove every name in names { state.filters.row((team, name)) is not none }
   FiltersResponse { filters: names.map(name => summarize(name, viewer.submission(state, name))) }
 }
 

@@ -4,9 +4,16 @@
 - **Does `trap` count as denied?** The spec names three actions, and reports a gap "only when" a
   routine is denied and allowed. So here a trapped call is neither: a routine that's trapped one way
   and allowed another is not a gap. A team that blocks calls with `trap` isn't warned about them.
+  The alternative is to count a trap as a denial, since a trapped call doesn't run either.
 - **What does bit 30 reach on the other architectures?** The spec gives the bit to one architecture,
   but scans it on all of them. Here the table says which one has it. Elsewhere a number with the bit
   set is scanned and counted, but reaches no routine, so it's never part of a gap.
+  So a table that gives the bit to no token is accepted, and shows no gaps behind it. The
+  alternative is to let the bit reach the same routine on every token.
+- **Who may sign up, and how much may one account store?** Anyone can sign up, and the quotas are
+  for each team. An account can fill 20 teams, which takes about 5 GB of memory. Once memory is full,
+  every team's writes get 507 and their scans stay pending. The alternatives are to admit only known
+  people, or to lower the quotas.
 
 ## Rules that must always hold
 1. Every gap that we're shown is real: the same routine is denied one way and allowed another. No

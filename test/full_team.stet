@@ -1,7 +1,7 @@
 // Fills a team up to its quotas in the built server, which has real limits on time and memory.
 import exec
 import json
-import ./steps { submit, wait_for_scans }
+import ./steps { filter_of_gaps, submit, wait_for_scans }
 
 // Each rule names another token that isn't declared, and JSON takes six bytes for most of theirs.
 fn filter_of_undeclared_tokens() -> Text {
@@ -19,15 +19,6 @@ fn list_the_most_filters() {
   (team, filter) = (steps.create_team(api), filter_of_undeclared_tokens())
   for i in 0..100 { submit(api, team, "{i}", filter) }
   if steps.summaries(api, team).size != 100 { panic("the list lacks some filters") }
-}
-
-// It's 0.7 MB long and has 131,071 gaps, each of which names two tokens of 64 bytes.
-fn filter_of_gaps() -> Text {
-  tokens = List.filled_by(32, i => json.quote("{i}".pad_start(64, 't')))
-  routines = List.filled_by(2048, i => "[{i},\"a\"]").join(",")
-  table = tokens.map(token => "{token}:\{\"alternate_abi\":true,\"routines\":[{routines}]}")
-  rule = "\{\"token\":{tokens[0]},\"from\":0,\"to\":0,\"action\":\"deny\"}"
-  "\{\"default\":\"allow\",\"rules\":[{rule}],\"table\":\{{table.join(",")}}}"
 }
 
 fn leave_room_for_a_neighbor() {

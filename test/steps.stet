@@ -8,7 +8,17 @@ import web
 pub const smallest_filter =
   `{"default":"deny","rules":[],"table":{"a":{"alternate_abi":true,"routines":[]}}}`
 
+// It's 0.7 MB long and has 131,071 gaps, each of which names two tokens of 64 bytes.
+pub fn filter_of_gaps() -> Text {
+  tokens = List.filled_by(32, i => json.quote("{i}".pad_start(64, 't')))
+  routines = List.filled_by(2048, i => "[{i},\"a\"]").join(",")
+  table = tokens.map(token => "{token}:\{\"alternate_abi\":true,\"routines\":[{routines}]}")
+  rule = "\{\"token\":{tokens[0]},\"from\":0,\"to\":0,\"action\":\"deny\"}"
+  "\{\"default\":\"allow\",\"rules\":[{rule}],\"table\":\{{table.join(",")}}}"
+}
+
 data Joined is Json { token: Text }
+data Refusal is Json { error: Text }
 data Team is Json { id: Text }
 pub data Counts { allowed: Int, denied: Int }
 pub data ScanResult { gaps: Int, calls: Counts }
@@ -47,6 +57,22 @@ pub fn submit(api: web.Client, team: Str, name: Str, filter: Str) {
     method: "PUT",
     body: :bytes("application/json", filter.bytes),
   })
+}
+
+// Like `submit`, but it returns false if the server has no room for the filter.
+pub fn submit_if_room(api: web.Client, team: Str, name: Str, filter: Str) -> Bool {
+  request = web.Request {
+    method: "PUT",
+    body: :bytes("application/json", filter.bytes),
+    timeout: 1m,
+  }
+
+  :response(reply) = api.send("/teams/{team}/filters/{name}", request) else panic("no reply came")
+  if reply.status == 202 { return true }
+
+  code = reply.parse_json<Refusal>().error
+  if reply.status != 507 or code != "server_full" { panic("a filter got {reply.status} {code}") }
+  false
 }
 
 pub fn summaries(api: web.Client, team: Str) -> List<Summary> {

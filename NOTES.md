@@ -10,10 +10,7 @@
   set is scanned and counted, but reaches no routine, so it's never part of a gap.
   So a table that gives the bit to no token is accepted, and shows no gaps behind it. The
   alternative is to let the bit reach the same routine on every token.
-- **Who may sign up, and how much may one account store?** Anyone can sign up, and the quotas are
-  for each team. An account can fill 20 teams, which takes about 5 GB of memory. Once memory is full,
-  every team's writes get 507 and their scans stay pending. The alternatives are to admit only known
-  people, or to lower the quotas.
+- **Who may sign up?** Anyone can, and a stranger can take all of the server's capacity.
 
 ## Rules that must always hold
 1. Every gap that we're shown is real: the same routine is denied one way and allowed another. No
@@ -23,8 +20,11 @@
 3. A call gets the action of the first rule that matches it, or else the default.
 4. A token that the table doesn't declare is always denied, whatever the rules say.
 5. The gaps that we download are those of the filter as we last submitted it, never an older one's.
-6. A filter that was accepted gets scanned, despite a crash or another team's backlog.
+6. A filter that was accepted gets scanned, despite a crash, and however many filters other teams
+   send.
 7. Nobody outside our team can see or change our filters, gaps, members or keys.
+8. No submission takes the total of entries above the server's capacity, or raises it while it's
+   above. One that's refused leaves our old filter and its gaps as they were.
 
 ## Other rules
 - Tokens, routines and filters' names are compared exactly, so `X86_64` isn't `x86_64`.
@@ -42,5 +42,6 @@
 - A team is deleted, with its filters, when its last member leaves.
 - A member can be in 20 teams. A team can have 500 members, 500 open invitations, 100 keys and 100
   filters, which list 1,000,000 rules and routines in all. Going over gets 409.
+- `MAX_ENTRIES` is written in digits. An empty one stops the server from starting.
 - A team with 500 scans waiting gets 429 for another.
 - Two scans run at a time. One that fails, as on a full disk, stays pending and is tried again.

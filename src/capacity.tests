@@ -1,9 +1,104 @@
-import server/scenarios { TestClient, kill, start }
+import tasks
+import server/scenarios { Reply, TestClient, kill, start, stored_rows, wait }
 import ./main
 import ./samples { filter_json, rule_json }
-import ./scenes { create_team, sign_up }
+import ./scenes { create_team, scanned, sign_up }
 
 with scenarios
+
+// This has 5 entries and 2 gaps.
+fn five() -> Text {
+  filter_json("allow", [rule_json("x86_64", 59, 59, "deny")], short_table)
+}
+
+// This has 6 entries and 1 gap.
+fn six() -> Text {
+  rules = [rule_json("x86_64", 59, 59, "deny"), rule_json("i386", 11, 11, "deny")]
+  filter_json("allow", rules, short_table)
+}
+
+const short_table = `
+  {
+    "x86_64": {"alternate_abi": true, "routines": [[0, "read"], [59, "execve"]]},
+    "i386": {"alternate_abi": false, "routines": [[3, "read"], [11, "execve"]]}
+  }
+  `
+
+// Submits a filter that has to be accepted, and returns its number of gaps.
+fn gaps_of(client: TestClient, path: Str, filter: Str) -> Int {
+  expect client.put(path, filter).status() == 202
+  scanned(client, path).int_at("result.gaps")
+}
+
+fn is_full(reply: Reply) -> Bool {
+  reply.status() == 507
+    and reply.body.trim() == `{"error":"server_full","message":"the server has no room for it"}`
+}
+
+// Returns the filter's summary, source and sheet.
+fn all_about(client: TestClient, path: Str) -> List<Text> {
+  ["", "/source", "/gaps.csv"].map(suffix => client.get("{path}{suffix}").body)
+}
+
+test "a full server takes replacements, and a refusal changes nothing" {
+  scenarios.run(main.main, settings: ["MAX_ENTRIES=10"], () => {
+    (ann, bo) = (sign_up("ann").client, sign_up("bo").client)
+    (anns, bos) = ("{create_team(ann)}/filters", "{create_team(bo)}/filters")
+    expect gaps_of(ann, "{anns}/a", five()) == 2 and gaps_of(bo, "{bos}/b", five()) == 2
+    expect is_full(bo.put("{bos}/c", five())) and bo.get("{bos}/c").status() == 404
+
+    first_scan = ann.get("{anns}/a").text_at("scan")
+    expect gaps_of(ann, "{anns}/a", five()) == 2
+    expect ann.get("{anns}/a").text_at("scan") != first_scan
+    before = all_about(ann, "{anns}/a")
+    expect is_full(ann.put("{anns}/a", six())) and all_about(ann, "{anns}/a") == before
+
+    // Other refusals come first.
+    expect scenarios.anonymous().put("{anns}/d", five()).status() == 401
+    expect bo.put("{anns}/d", five()).status() == 404
+    expect ann.put("{anns}/d", filter_json("allow", [rule_json("i386", 0, 0, "kill")])).status()
+      == 400
+
+    expect bo.delete("/me").status() == 204
+    wait(1s)
+    expect gaps_of(ann, "{anns}/a", six()) == 1 and is_full(ann.put("{anns}/d", five()))
+
+    // It's now above its capacity.
+    kept = all_about(ann, "{anns}/a")
+    start(["MAX_ENTRIES=3"])
+    expect all_about(ann, "{anns}/a") == kept
+    expect gaps_of(ann, "{anns}/a", six()) == 1 and gaps_of(ann, "{anns}/a", five()) == 2
+    expect is_full(ann.put("{anns}/a", six())) and ann.delete("{anns}/a").status() == 204
+  })
+}
+
+test "when teams race for the last of the room, only one gets it" {
+  scenarios.run(main.main, settings: ["MAX_ENTRIES=9"], () => {
+    clients = ["ann", "bo", "cy"].map(name => sign_up(name).client)
+    teams = clients.map(client => create_team(client))
+    statuses = simulate(only: [], () => {
+      tasks.map_index(3, i => clients[i].put("{teams[i]}/filters/ci", five()).status())
+    })
+
+    expect statuses.sorted() == [202, 507, 507] and stored_rows("filters").size == 1
+  })
+}
+
+test "a bad MAX_ENTRIES stops the server before it opens its data" {
+  scenarios.run(main.main, autostart: false, () => {
+    for value in ["0", "-1", "ten", "1.5", "1e3", "10k", ""] {
+      ended = scenarios.run_command("MAX_ENTRIES={value}")
+      expect ended.exit_code == 2 and ended.stderr.contains("MAX_ENTRIES")
+    }
+
+    expect scenarios.count_files_containing("") == 0
+    start(["MAX_ENTRIES=1"])
+    expect scenarios.count_files_containing("") > 0
+  })
+}
+
+expect [128, 400, 600, 2048].map(size => default_max_entries(size << 20))
+  == [26_886, 336_082, 1_008_246, 3_441_480]
 
 type Person = ann | bo
 type Name = a | b
@@ -75,8 +170,7 @@ test "a filter is refused just when it would raise the total above the capacity"
       (client, filters) = (people[Int(by)].client, "{teams[Int(by)]}/filters")
       for name in Name.all {
         match model.get((by, name)) {
-          some(kept) =>
-            expect scenes.scanned(client, "{filters}/{name}").text_at("scan") == kept.scan
+          some(kept) => expect scanned(client, "{filters}/{name}").text_at("scan") == kept.scan
           none => expect client.get("{filters}/{name}").status() == 404
         }
       }

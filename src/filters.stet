@@ -8,6 +8,7 @@ import server/saved_state { Tx }
 import server/verbs { Verbs }
 import ./access
 import ./call_table { Call, RawNumber, Token }
+import ./capacity
 import ./filter { Action, Filter }
 import ./scan { Counts }
 import ./scanner { ScanJob }
@@ -98,7 +99,17 @@ fn replace_filter(
 
   access.permit_filter_change(state, tx, team)
   submission = Submission { scan_id: tx.new_id(), submitted_at: tx.now, filter: Frozen.of(filter) }
+  total_before = state.total_entries()
   state.filters.put((team, name), Private(team, submission))
+
+  // A server may be above its capacity, if that was lowered. Failing undoes the `put`.
+  if state.total_entries() > max(total_before, capacity.max_entries()) {
+    fail error.with_client_message(
+      error.new(507, code: "server_full"),
+      "the server has no room for it",
+    )
+  }
+
   scanner.schedule(edit tx, ScanJob { team, name, scan_id: submission.scan_id })
   submission
 }

@@ -12,6 +12,7 @@ import server/private_rows
 import server/saved_state
 import ./access
 import ./accounts
+import ./capacity
 import ./filters
 import ./gaps
 import ./invitations
@@ -60,7 +61,10 @@ fn main() {
 
   // Check the settings first, since opening the data may upgrade it, and that can't be undone.
   http_config.validate(host)
-  with saved_state.Store = database.open(), scanner.Workers = scanner.new_workers() {
+  room = capacity.from_settings()
+  with settings.Given = settings.give(room),
+      saved_state.Store = database.open(),
+      scanner.Workers = scanner.new_workers() {
     cores.each(config.core_count(port), _ => {
       http.serve(
         host,

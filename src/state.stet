@@ -4,6 +4,7 @@ import server/members { Members }
 import server/private_rows { Private, Reader }
 import server/saved_state { Tx }
 import server/store
+import ./capacity
 import ./filter { Filter }
 import ./scan { Report }
 
@@ -42,6 +43,17 @@ pub ByMember is store.Indexes<(Text, Text), Private<Membership>> {
 
 pub type Memberships = store.Table<(Text, Text), Private<Membership>, store.InMemory, ByMember>
 
+// Every filter adds its entries under the key "", so the store keeps their total.
+pub data FilterSizes { entries: store.Index<Text> }
+
+pub FilterSizes is store.Indexes<(Text, Text), Private<Submission>> {
+  fn add_keys(edit self, _key: (Text, Text), row: Private<Submission>) {
+    @entries.add_amount("", row.read_for_index(@entries).filter.entry_count())
+  }
+}
+
+pub type Filters = store.Table<(Text, Text), Private<Submission>, store.InMemory, FilterSizes>
+
 // Each `Private` row is owned by its team, and can only be read through access.stet.
 pub type State {
   pub teams: store.Table<Text, Private<Team>> = store.Table(),
@@ -53,7 +65,7 @@ pub type State {
   pub invitations: store.Table<(Text, [u8; 32]), Invitation> = store.Table(),
 
   // The key is the team's id and the filter's name.
-  pub filters: store.Table<(Text, Text), Private<Submission>> = store.Table(),
+  pub filters: Filters = store.Table(),
 }
 
 pub State is store.Tables
@@ -155,6 +167,9 @@ fn State.entry_count(self, team: Reader) -> Int {
   })
 }
 
+// Returns how many rules and routines all teams' filters list.
+pub fn State.total_entries(self) -> Size { @filters.sum_by(it => it.entries, "") }
+
 fn belongs_to<T>(row: Private<T>?, team: Str) -> Bool { row is none or row?.owner == team }
 
 pub State is saved_state.Stored {
@@ -244,6 +259,9 @@ pub State is saved_state.Stored {
       few_entries,
       message: "A team's filters can list at most 1,000,000 rules and routines in all.",
     )
+
+    within_capacity = after.total_entries() <= max(before.total_entries(), capacity.max_entries())
+    tx.guard_rule("nothing raises the total above the server's capacity", within_capacity)
   }
 }
 

@@ -1,7 +1,11 @@
 // These tests break each rule in `State.rules` on purpose, which the routes never do.
 import bytes
+import settings
 import sha256
+import ./capacity { Capacity }
 import ./samples { Shape, sample_filter }
+
+with settings.Given = settings.give(Capacity { max_entries: 2_000_000 })
 
 fn add_team(edit state: State, team: Str, founder: Str) {
   state.teams.insert(team, Private(team, Team { name: "Builds" }))
@@ -153,6 +157,18 @@ test "a team's filters list at most 1,000,000 rules and routines" {
   )
 
   expect is_kept == (rule_count == 0)
+}
+
+// Each of these filters has six entries.
+test "nothing raises the total above the capacity, or while it's above"
+    with settings.Given = settings.give(Capacity { max_entries: 12 }) {
+  (had, has) = (each(0..5), each(0..5))
+  is_kept = is_allowed_after(state => add_filters(edit state, had), "ann", state => {
+    state.filters.clear()
+    add_filters(edit state, has)
+  })
+
+  expect is_kept == (has <= 2 or has <= had)
 }
 
 fn memory_size<T: Owned>(value: T) -> Int { bytes.memory_size(value) else panic("it's only data") }

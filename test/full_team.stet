@@ -33,7 +33,12 @@ fn leave_room_for_a_neighbor() {
 }
 
 fn main() {
-  server = steps.start([exec.EnvVar { name: "STET_MEMORY", value: "600M" }])
+  // The default capacity allows for costlier filters than these, so it wouldn't hold them all.
+  server = steps.start([
+    exec.EnvVar { name: "STET_MEMORY", value: "600M" },
+    exec.EnvVar { name: "MAX_ENTRIES", value: "1500000" },
+  ])
+
   list_the_most_filters()
   leave_room_for_a_neighbor()
   if exec.stop(server, :term, 30s) is not :exited(0) { panic("the server didn't stop cleanly") }

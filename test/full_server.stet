@@ -1,5 +1,7 @@
 // Sends the built server more filters than its memory could hold, all inside the teams' quotas.
 import exec
+import json
+import tasks
 import web
 import ./steps { submit, submit_if_room, wait_for_scans }
 
@@ -15,8 +17,24 @@ const small_filter = `
   }
   `
 
-fn start() -> exec.Child {
-  steps.start([exec.EnvVar { name: "STET_MEMORY", value: "600M" }])
+// It has 16,416 entries and 16,400 gaps. Each routine has a long name of its own, which the report
+// keeps too, and each list is just too long for a power of two, so it has the most spare room.
+fn costliest_filter() -> Text {
+  tokens = List.filled_by(16, i => json.quote("{i}".pad_start(64, 't')))
+  rules = tokens.map(token => "\{\"token\":{token},\"from\":0,\"to\":1024,\"action\":\"deny\"}")
+  table = List.filled_by(16, at => {
+    routines = List.filled_by(1025, i => "[{i},{json.quote("{at}-{i}".pad_start(64, 'r'))}]")
+    "{tokens[at]}:\{\"alternate_abi\":true,\"routines\":[{routines.join(",")}]}"
+  })
+
+  "\{\"default\":\"allow\",\"rules\":[{rules.join(",")}],\"table\":\{{table.join(",")}}}"
+}
+
+fn start(folder: Literal) -> exec.Child {
+  steps.start([
+    exec.EnvVar { name: "STET_MEMORY", value: "600M" },
+    exec.EnvVar { name: "DATA", value: "{folder}" },
+  ])
 }
 
 fn stop(take server: exec.Child) {
@@ -36,8 +54,8 @@ fn run_a_build(api: web.Client, team: Text) {
   if gap_counts(api, [team]) != [2] { panic("the small filter's report is wrong") }
 }
 
-fn main() {
-  var server = start()
+fn flood_one_at_a_time() {
+  var server = start("one")
   (ann, bo) = (steps.sign_up("ann"), steps.sign_up("bo"))
   (quiet, busy) = (steps.create_team(ann), List.filled_by(4, _ => steps.create_team(bo)))
   run_a_build(ann, quiet)
@@ -50,7 +68,31 @@ fn main() {
   run_a_build(ann, quiet)
 
   stop(server)
-  server = start()
+  server = start("one")
   if busy.any(team => steps.count_pending(bo, team) > 0) { panic("a report was lost") }
   stop(server)
+}
+
+fn flood_all_at_once() {
+  server = start("all")
+  (ann, bo) = (steps.sign_up("ann"), steps.sign_up("bo"))
+  (quiet, busy) = (steps.create_team(ann), List.filled_by(4, _ => steps.create_team(bo)))
+  run_a_build(ann, quiet)
+
+  filter = costliest_filter()
+  had_room = tasks.map_index(160, i => submit_if_room(bo, busy[i % 4], "{i}", filter))
+  kept = List.filled_by(160, i => i).filter(i => had_room[i])
+  if kept.size != 61 { panic("the server took {kept.size} filters") }
+  if gap_counts(bo, busy) != List.filled(61, 16_400) { panic("a report is wrong") }
+
+  replaced = tasks.map(kept + kept + kept, i => submit_if_room(bo, busy[i % 4], "{i}", filter))
+  if replaced.has(false) { panic("a replacement was refused") }
+  if gap_counts(bo, busy) != List.filled(61, 16_400) { panic("a report is wrong") }
+  run_a_build(ann, quiet)
+  stop(server)
+}
+
+fn main() {
+  flood_one_at_a_time()
+  flood_all_at_once()
 }

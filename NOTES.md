@@ -43,5 +43,7 @@
 - A member can be in 20 teams. A team can have 500 members, 500 open invitations, 100 keys and 100
   filters, which list 1,000,000 rules and routines in all. Going over gets 409.
 - `MAX_ENTRIES` is written in digits. An empty one stops the server from starting.
+- Large uploads and downloads share a sixteenth of the memory limit. Past that, an upload waits its
+  turn, and gets 503 after 30 s. A download gets 503.
 - A team with 500 scans waiting gets 429 for another.
 - Two scans run at a time. One that fails, as on a full disk, stays pending and is tried again.

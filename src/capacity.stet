@@ -38,3 +38,11 @@ fn default_max_entries(limit: Size) -> Int {
 }
 
 pub fn max_entries() -> Int { settings.Given<Capacity>.get().max_entries }
+
+// For all large uploads and downloads together. The library's default is a quarter of the limit,
+// which would leave a full server nothing to scan with.
+pub fn max_body_memory() -> Size { memory_limit() / 16 }
+
+// A filter takes about ten times its body's size from when it's parsed until it's saved, so uploads
+// take turns at that. One that's larger than this goes alone.
+pub fn max_bytes_being_parsed() -> Size { memory_limit() / 256 }

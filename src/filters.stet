@@ -5,6 +5,7 @@ import server/http { Accepted, Reply, Request, Response, SignedIn }
 import server/members { Members }
 import server/private_rows { Private }
 import server/saved_state { Tx }
+import server/slots
 import server/verbs { Verbs }
 import ./access
 import ./call_table { Call, RawNumber, Token }
@@ -68,11 +69,18 @@ fn submit(
   request: Request,
   team: Str,
   name: FilterName,
-  filter: Filter,
+  body: http.Body,
+  sent: http.Later<Filter>,
 ) -> Response {
-  database.write(request, caller, (state, tx) => {
-    Accepted(summarize(name, replace_filter(edit state, edit tx, team, name, filter))).respond()
+  room = capacity.max_bytes_being_parsed()
+  response = slots.run_when_free_by_size("uploads", body.bytes.size, room, 30s, () => {
+    filter = sent.read()
+    database.write(request, caller, (state, tx) => {
+      Accepted(summarize(name, replace_filter(edit state, edit tx, team, name, filter))).respond()
+    })
   })
+
+  response else fail error.unavailable("too many filters are being uploaded")
 }
 
 fn replace_filter(

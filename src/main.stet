@@ -10,6 +10,7 @@ import server/http
 import server/members
 import server/private_rows
 import server/saved_state
+import server/slots
 import ./access
 import ./accounts
 import ./capacity
@@ -57,12 +58,17 @@ fn main() {
   host = settings.host("HOST") else "127.0.0.1"
   port = settings.port("PORT") else 8080
 
-  http_config = http.Config { max_body: 65_536, logged_params: ["team", "member", "key"] }
+  http_config = http.Config {
+    max_body: 65_536,
+    max_body_memory: capacity.max_body_memory(),
+    logged_params: ["team", "member", "key"],
+  }
 
   // Check the settings first, since opening the data may upgrade it, and that can't be undone.
   http_config.validate(host)
   room = capacity.from_settings()
   with settings.Given = settings.give(room),
+      slots.Slots = slots.SlotTable.new(),
       saved_state.Store = database.open(),
       scanner.Workers = scanner.new_workers() {
     cores.each(config.core_count(port), _ => {

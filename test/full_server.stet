@@ -74,7 +74,7 @@ fn flood_one_at_a_time() {
 }
 
 fn flood_all_at_once() {
-  server = start("all")
+  var server = start("all")
   (ann, bo) = (steps.sign_up("ann"), steps.sign_up("bo"))
   (quiet, busy) = (steps.create_team(ann), List.filled_by(4, _ => steps.create_team(bo)))
   run_a_build(ann, quiet)
@@ -89,6 +89,20 @@ fn flood_all_at_once() {
   if replaced.has(false) { panic("a replacement was refused") }
   if gap_counts(bo, busy) != List.filled(61, 16_400) { panic("a report is wrong") }
   run_a_build(ann, quiet)
+
+  // What it reads back has to leave room for the largest scans too.
+  stop(server)
+  server = start("all")
+  for i in kept[..4] {
+    _ = bo.request("/teams/{busy[i % 4]}/filters/{i}", web.Request { method: "DELETE" })
+  }
+
+  large = steps.filter_of_gaps()
+  if tasks.map_index(60, _ => submit_if_room(ann, quiet, "large", large)).has(false) {
+    panic("deleting filters didn't make room")
+  }
+
+  if gap_counts(ann, [quiet]) != [2, 131_071] { panic("a report is wrong") }
   stop(server)
 }
 

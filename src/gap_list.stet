@@ -17,6 +17,21 @@ pub type GapList { names: List<Name>, packed: List<PackedGap> }
 
 pub GapList is store.Row
 
+pub data SavedGaps { names: List<Name>, packed: List<PackedGap> }
+
+// A list grows by doubling as it's read, so without this a restart could double a report's size.
+pub GapList is StandIn {
+  is_lossless = true
+  fn stand_in(self) -> SavedGaps { SavedGaps { names: @names, packed: @packed } }
+
+  fn from_stand_in(take saved: SavedGaps) -> GapList? {
+    saved.names.shrink_to_fit()
+    saved.packed.shrink_to_fit()
+    if not saved.packed.all(gap => gap.has_names_in(saved.names)) { return none }
+    GapList { names: saved.names, packed: saved.packed }
+  }
+}
+
 fn PackedGap.has_names_in(self, names: [Name]) -> Bool {
   @routine < names.size and @allowed.token < names.size and @denied.token < names.size
 }

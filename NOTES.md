@@ -39,7 +39,8 @@
 - Only a filter's latest submission and its gaps are kept.
 - All of a team's members have the same rights, including removing each other. An outsider gets 404.
 - When a member leaves or is removed, the keys that they made and all open invitations end.
-- A team is deleted, with its filters, when its last member leaves.
+- A team is deleted, with its filters, when its last member leaves. Deleting an account waits up to
+  10 s for that, and if the disk is too slow, it happens after the reply.
 - A member can be in 20 teams. A team can have 500 members, 500 open invitations, 100 keys and 100
   filters, which list 1,000,000 rules and routines in all. Going over gets 409.
 - `MAX_ENTRIES` is written in digits. An empty one stops the server from starting.

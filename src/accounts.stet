@@ -1,4 +1,5 @@
 // Signing up, logging in and leaving.
+import tasks
 import server/account
 import server/http { Anyone, NoLimit, Request, Response, SignedIn }
 import server/members
@@ -34,5 +35,18 @@ fn log_out(caller: SignedIn<Text>, request: Request) -> Response {
 // Ten minutes after logging in, a member has to send their password to do this.
 fn leave(caller: SignedIn<Text>, request: Request) -> Response {
   password = account.password_if_sent(request)
-  members.delete_account(request, caller, password, database, password_grace: 600s)
+  response = members.delete_account(request, caller, password, database, password_grace: 600s)
+
+  // The entries of the teams that end should be free by the time of the reply. The account is gone
+  // even if that's late.
+  tasks.limit_waits(10s, () => wait_until_teams_are_left(caller.id))
+  response
+}
+
+// `leave_all_teams` runs in a job, a moment after the account is deleted.
+fn wait_until_teams_are_left(member: Str) {
+  while not database.state().teams_of(member).is_empty() {
+    news = database.watch(state => state.teams_of(member).is_empty())
+    if not news.key.wait_until(forever, () => news.is_due()) { return }
+  }
 }

@@ -60,7 +60,6 @@ test "a full server takes replacements, and a refusal changes nothing" {
       == 400
 
     expect bo.delete("/me").status() == 204
-    wait(1s)
     expect gaps_of(ann, "{anns}/a", six()) == 1 and is_full(ann.put("{anns}/d", five()))
 
     // It's now above its capacity.
@@ -81,6 +80,18 @@ test "when teams race for the last of the room, only one gets it" {
     })
 
     expect statuses.sorted() == [202, 507, 507] and stored_rows("filters").size == 1
+  })
+}
+
+test "once an account's deletion is answered, its own teams' entries are free" {
+  scenarios.run(main.main, settings: ["MAX_ENTRIES=5"], () => {
+    (ann, bo) = (sign_up("ann").client, sign_up("bo").client)
+    path = "{create_team(ann)}/filters/ci"
+    expect gaps_of(bo, "{create_team(bo)}/filters/ci", five()) == 2
+    simulate(only: [], () => {
+      expect bo.delete("/me").status() == 204
+      expect ann.put(path, five()).status() == 202
+    })
   })
 }
 

@@ -10,7 +10,6 @@
   set is scanned and counted, but reaches no routine, so it's never part of a gap.
   So a table that gives the bit to no token is accepted, and shows no gaps behind it. The
   alternative is to let the bit reach the same routine on every token.
-- **Who may sign up?** Anyone can, and a stranger can take all of the server's capacity.
 
 ## Rules that must always hold
 1. Every gap that we're shown is real: the same routine is denied one way and allowed another. No
@@ -25,6 +24,7 @@
 7. Nobody outside our team can see or change our filters, gaps, members or keys.
 8. No submission takes the total of entries above the server's capacity, or raises it while it's
    above. One that's refused leaves our old filter and its gaps as they were.
+9. When there's a join code, nobody gets an account without it.
 
 ## Other rules
 - Tokens, routines and filters' names are compared exactly, so `X86_64` isn't `x86_64`.
@@ -46,5 +46,7 @@
 - `MAX_ENTRIES` is written in digits. An empty one stops the server from starting.
 - Large uploads and downloads share a sixteenth of the memory limit. Past that, an upload waits its
   turn, and gets 503 after 30 s. A download gets 503.
+- A join code is compared exactly, spaces included. While there's one, a `POST /join` whose body can't
+  be read gets 403 `bad_join_code` too.
 - A team with 500 scans waiting gets 429 for another.
 - Two scans run at a time. One that fails, as on a full disk, stays pending and is tried again.

@@ -1,9 +1,11 @@
 // Signing up, logging in and leaving.
+import settings
 import tasks
 import server/account
 import server/http { Anyone, NoLimit, Request, Response, SignedIn }
 import server/members
 import server/verbs { Verbs }
+import ./join_code { JoinCode }
 import ./state { database, State }
 
 pub fn add_routes(edit router: http.Router<Text>) {
@@ -21,6 +23,10 @@ pub fn add_routes(edit router: http.Router<Text>) {
 
 // server/members limits the rate of these two itself.
 fn join(_: Anyone<NoLimit>, request: Request) -> Response {
+  // The code is checked first, or a 409 would show that the name is taken.
+  claim before members.sign_up_by_name(_, _) { JoinCode.permit_sign_up returned _ }
+
+  settings.Given<JoinCode>.get().permit_sign_up(request)
   members.sign_up_by_name(request, database)
 }
 

@@ -4,6 +4,7 @@
 import cores
 import settings
 import system
+import server/account
 import server/auth
 import server/config
 import server/http
@@ -13,10 +14,11 @@ import server/saved_state
 import server/slots
 import ./access
 import ./accounts
-import ./capacity
+import ./capacity { Capacity }
 import ./filters
 import ./gaps
 import ./invitations
+import ./join_code { JoinCode }
 import ./keys
 import ./privacy
 import ./scanner
@@ -31,6 +33,9 @@ claim never uses private_rows.read_as except [
   access.awaiting_scan,
   state.State.rules,
 ]
+
+// The route that checks the join code is the only one that signs anyone up.
+claim never uses account.sign_up_with_rules except [accounts.join]
 
 fn add_routes(edit router: http.Router<Text>) {
   accounts.add_routes(edit router)
@@ -66,8 +71,9 @@ fn main() {
 
   // Check the settings first, since opening the data may upgrade it, and that can't be undone.
   http_config.validate(host)
-  room = capacity.from_settings()
-  with settings.Given = settings.give(room),
+  (room, code) = (capacity.from_settings(), join_code.from_settings())
+  with settings.Given<Capacity> = settings.give(room),
+      settings.Given<JoinCode> = settings.give(code),
       slots.Slots = slots.SlotTable.new(),
       saved_state.Store = database.open(),
       scanner.Workers = scanner.new_workers() {

@@ -1,16 +1,5 @@
 # Notes
 
-## Open questions
-- **Does `trap` count as denied?** The spec names three actions, and reports a gap "only when" a
-  routine is denied and allowed. So here a trapped call is neither: a routine that's trapped one way
-  and allowed another is not a gap. A team that blocks calls with `trap` isn't warned about them.
-  The alternative is to count a trap as a denial, since a trapped call doesn't run either.
-- **What does bit 30 reach on the other architectures?** The spec gives the bit to one architecture,
-  but scans it on all of them. Here the table says which one has it. Elsewhere a number with the bit
-  set is scanned and counted, but reaches no routine, so it's never part of a gap.
-  So a table that gives the bit to no token is accepted, and shows no gaps behind it. The
-  alternative is to let the bit reach the same routine on every token.
-
 ## Rules that must always hold
 1. Every gap that we're shown is real: the same routine is denied one way and allowed another. No
    allowed call is listed twice.
@@ -27,6 +16,9 @@
 9. When there's a join code, nobody gets an account without it.
 
 ## Other rules
+- A trap isn't a denial, so it makes no gap.
+- Bit 30 reaches a routine only where the table says so. Elsewhere a number with the bit set is
+  scanned and counted, but is never part of a gap.
 - Tokens, routines and filters' names are compared exactly, so `X86_64` isn't `x86_64`.
 - The table's maximum is the highest number that it lists for any token.
 - A table may give the alternate ABI to any number of its tokens, or to none.
@@ -49,4 +41,5 @@
 - A join code is compared exactly, spaces included. While there's one, a `POST /join` whose body can't
   be read gets 403 `bad_join_code` too.
 - A team with 500 scans waiting gets 429 for another.
+- Turns at the workers are by team, not by account.
 - Two scans run at a time. One that fails, as on a full disk, stays pending and is tried again.

@@ -42,4 +42,5 @@
   be read gets 403 `bad_join_code` too.
 - A team with 500 scans waiting gets 429 for another.
 - Turns at the workers are by team, not by account.
-- Two scans run at a time. One that fails, as on a full disk, stays pending and is tried again.
+- Two scans run at a time, unless they'd need over an eighth of the memory limit together. One that
+  fails, as on a full disk, stays pending and is tried again.

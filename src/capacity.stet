@@ -9,7 +9,7 @@ pub data Capacity { max_entries: Int }
 // About what an entry takes in the costliest filters, with their reports.
 const bytes_per_entry = 312
 
-// For two scans, the uploads that are under way, and the quarter of the limit that the store leaves
+// For the scans and uploads that are under way, and the quarter of the limit that the store leaves
 // free.
 const working_memory = 300 << 20
 
@@ -46,3 +46,7 @@ pub fn max_body_memory() -> Size { memory_limit() / 16 }
 // A filter takes about ten times its body's size from when it's parsed until it's saved, so uploads
 // take turns at that. One that's larger than this goes alone.
 pub fn max_bytes_being_parsed() -> Size { memory_limit() / 256 }
+
+// A scan takes up to about 1 KB for each entry while it runs, and scans share an eighth of the
+// limit. One that's larger than this goes alone.
+pub fn max_entries_being_scanned() -> Size { memory_limit() / 8 / 1024 }

@@ -10,8 +10,10 @@ import server/http
 import server/jobs
 import server/private_rows { Private }
 import server/saved_state { Tx }
+import server/slots
 import server/work_queue
 import ./access
+import ./capacity
 import ./scan
 import ./state { database, State, Submission }
 
@@ -82,7 +84,18 @@ fn wait_for_worker(job: ScanJob) -> Scanned? {
 
 fn work(job: ScanJob) -> Scanned? {
   submission = try access.awaiting_scan(database.state(), job.team, job.name, job.scan_id)
-  cores.compute(() => Scanned(submission)) else fail error.unavailable("the scan was stopped")
+  size = submission.filter.entry_count()
+  scanned = slots.run_when_free_by_size(
+    "scans",
+    size,
+    capacity.max_entries_being_scanned(),
+    forever,
+    () => {
+      cores.compute(() => Scanned(submission)) else fail error.unavailable("the scan was stopped")
+    },
+  )
+
+  scanned else fail error.unavailable("the scan was stopped while it waited for room")
 }
 
 fn save(edit state: State, edit _tx: Tx, job: ScanJob, outcome: Scanned?) {

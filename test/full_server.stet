@@ -5,6 +5,10 @@ import tasks
 import web
 import ./steps { submit, submit_if_room, wait_for_scans }
 
+// Enough to fill the memory for bodies twice over, but few enough that none waits 30 s for its turn
+// on a slow machine.
+const uploaders = 64
+
 // The example in README.md.
 const small_filter = `
   {
@@ -80,12 +84,17 @@ fn flood_all_at_once() {
   run_a_build(ann, quiet)
 
   filter = costliest_filter()
-  had_room = tasks.map_index(160, i => submit_if_room(bo, busy[i % 4], "{i}", filter))
+  had_room =
+    tasks.map_index(160, max_tasks: uploaders, i => submit_if_room(bo, busy[i % 4], "{i}", filter))
   kept = List.filled_by(160, i => i).filter(i => had_room[i])
   if kept.size != 61 { panic("the server took {kept.size} filters") }
   if gap_counts(bo, busy) != List.filled(61, 16_400) { panic("a report is wrong") }
 
-  replaced = tasks.map(kept + kept + kept, i => submit_if_room(bo, busy[i % 4], "{i}", filter))
+  replaced = tasks.map(
+    kept + kept + kept,
+    max_tasks: uploaders,
+    i => submit_if_room(bo, busy[i % 4], "{i}", filter),
+  )
   if replaced.has(false) { panic("a replacement was refused") }
   if gap_counts(bo, busy) != List.filled(61, 16_400) { panic("a report is wrong") }
   run_a_build(ann, quiet)

@@ -1,5 +1,12 @@
 # Notes
 
+## Open questions
+- **Should a filter's tokens count toward the capacity?** Only rules and routines do, and at 600M
+  there has to be room for 1,000,000. So filters that are nearly all tokens can fill the memory
+  first, which breaks rule 6. At 600M that takes about 27,000 of them, from 14 accounts. Today only
+  `JOIN_CODE` guards against it. The alternative is to count each filter and each token as a few
+  entries.
+
 ## Rules that must always hold
 1. Every gap that we're shown is real: the same routine is denied one way and allowed another. No
    allowed call is listed twice.
@@ -38,8 +45,8 @@
 - `MAX_ENTRIES` is written in digits. An empty one stops the server from starting.
 - Large uploads and downloads share a sixteenth of the memory limit. Past that, an upload waits its
   turn, and gets 503 after 30 s. A download gets 503.
-- A join code is compared exactly, spaces included. While there's one, a `POST /join` whose body can't
-  be read gets 403 `bad_join_code` too.
+- A join code is compared exactly, spaces included. While there's one, a `POST /join` whose body
+  can't be read gets 403 `bad_join_code` too.
 - A team with 500 scans waiting gets 429 for another.
 - Turns at the workers are by team, not by account.
 - Two scans run at a time, unless they'd need over an eighth of the memory limit together. One that

@@ -1,11 +1,7 @@
 # Notes
 
 ## Open questions
-- **Should a filter's tokens count toward the capacity?** Only rules and routines do, and at 600M
-  there has to be room for 1,000,000. So filters that are nearly all tokens can fill the memory
-  first, which breaks rule 6. At 600M that takes about 27,000 of them, from 14 accounts. Today only
-  `JOIN_CODE` guards against it. The alternative is to count each filter and each token as a few
-  entries.
+None.
 
 ## Rules that must always hold
 1. Every gap that we're shown is real: the same routine is denied one way and allowed another. No
@@ -16,14 +12,19 @@
 4. A token that the table doesn't declare is always denied, whatever the rules say.
 5. The gaps that we download are those of the filter as we last submitted it, never an older one's.
 6. A filter that was accepted gets scanned, despite a crash, and however many filters other teams
-   send.
-7. Nobody outside our team can see or change our filters, gaps, members or keys.
+   send, even with the costliest policies.
+7. Nobody outside our team can see or change our filters, policies, gaps, violations, members or
+   keys.
 8. No submission takes the total of entries above the server's capacity, or raises it while it's
    above. One that's refused leaves our old filter and its gaps as they were.
 9. When there's a join code, nobody gets an account without it.
+10. The verdict is `pass` just when every allowed call that reaches a blocked routine is waived, by
+    the filter and policy as we last submitted them. The sheet lists every violation once, and
+    nothing else.
+11. A repaired filter passes its policy, and every call but the unwaived violations keeps its action.
 
 ## Other rules
-- A trap isn't a denial, so it makes no gap.
+- A trap isn't a denial, so it makes no gap. But it does stop a call, so that call is no violation.
 - Bit 30 reaches a routine only where the table says so. Elsewhere a number with the bit set is
   scanned and counted, but is never part of a gap.
 - Tokens, routines and filters' names are compared exactly, so `X86_64` isn't `x86_64`.
@@ -35,13 +36,19 @@
   in that order.
 - The CSV is written for spreadsheets: it begins with a byte-order mark, and a cell that could run as
   a formula gets a leading `'`.
-- Only a filter's latest submission and its gaps are kept.
+- Only a filter's latest submission, with its policy and its results, is kept.
+- `"policy": null` gets 400, and so does an empty `?action=`.
+- A waiver's reason is kept as it's written, even if it's only spaces.
+- A repair is measured as it's sent, which is without whitespace. It isn't checked against the
+  team's quota or the server's capacity until it's put.
+- An entry is a rule, a routine, a name in `block` or a waiver. Tokens don't count. The owner has
+  settled that, though filters that are nearly all tokens can then fill the memory, despite rule 6.
 - All of a team's members have the same rights, including removing each other. An outsider gets 404.
 - When a member leaves or is removed, the keys that they made and all open invitations end.
 - A team is deleted, with its filters, when its last member leaves. Deleting an account waits up to
   10 s for that, and if the disk is too slow, it happens after the reply.
 - A member can be in 20 teams. A team can have 500 members, 500 open invitations, 100 keys and 100
-  filters, which list 1,000,000 rules and routines in all. Going over gets 409.
+  filters, which have 1,000,000 entries in all. Going over gets 409.
 - `MAX_ENTRIES` is written in digits. An empty one stops the server from starting.
 - Large uploads and downloads share a sixteenth of the memory limit. Past that, an upload waits its
   turn, and gets 503 after 30 s. A download gets 503.

@@ -3,7 +3,7 @@ import runtime
 import settings
 import system
 
-// The most rules and routines that all teams' filters may list together.
+// The most entries that all teams' filters may have together.
 pub data Capacity { max_entries: Int }
 
 // About what an entry takes in the costliest filters, with their reports.

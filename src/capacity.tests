@@ -1,7 +1,7 @@
 import tasks
 import server/scenarios { Reply, TestClient, kill, start, stored_rows, wait }
 import ./main
-import ./samples { filter_json, rule_json }
+import ./samples { filter_json, rule_json, short_table, waiver_json, with_policy }
 import ./scenes { create_team, scanned, sign_up }
 
 with scenarios
@@ -16,13 +16,6 @@ fn six() -> Text {
   rules = [rule_json("x86_64", 59, 59, "deny"), rule_json("i386", 11, 11, "deny")]
   filter_json("allow", rules, short_table)
 }
-
-const short_table = `
-  {
-    "x86_64": {"alternate_abi": true, "routines": [[0, "read"], [59, "execve"]]},
-    "i386": {"alternate_abi": false, "routines": [[3, "read"], [11, "execve"]]}
-  }
-  `
 
 // Submits a filter that has to be accepted, and returns its number of gaps.
 fn gaps_of(client: TestClient, path: Str, filter: Str) -> Int {
@@ -68,6 +61,24 @@ test "a full server takes replacements, and a refusal changes nothing" {
     expect all_about(ann, "{anns}/a") == kept
     expect gaps_of(ann, "{anns}/a", six()) == 1 and gaps_of(ann, "{anns}/a", five()) == 2
     expect is_full(ann.put("{anns}/a", six())) and ann.delete("{anns}/a").status() == 204
+  })
+}
+
+test "each of a policy's names and waivers is an entry" {
+  scenarios.run(main.main, settings: ["MAX_ENTRIES=6"], () => {
+    ann = sign_up("ann").client
+    path = "{create_team(ann)}/filters/ci"
+    expect gaps_of(ann, path, with_policy(five(), ["execve"])) == 2
+
+    before = all_about(ann, path)
+    waivers = [waiver_json("i386", 11, "=old loader"), waiver_json("x86_64", 59, "shell")]
+    expect is_full(ann.put(path, with_policy(five(), ["execve"], waivers)))
+    expect is_full(ann.put(path, with_policy(five(), ["execve"], waivers[..1])))
+    expect is_full(ann.put(path, with_policy(five(), ["execve", "read"])))
+    expect all_about(ann, path) == before
+
+    start(["MAX_ENTRIES=8"])
+    expect gaps_of(ann, path, with_policy(five(), ["execve"], waivers)) == 2
   })
 }
 

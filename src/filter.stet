@@ -1,6 +1,7 @@
 // A call filter, and what it does with one call.
 import json { Json }
 import ./call_table { Call, CallTable, RawNumber, Token }
+import ./policy { Policy }
 
 pub type Action = allow | deny | trap
 
@@ -11,9 +12,9 @@ pub data Rule { token: Token, from: RawNumber, to: RawNumber, action: Action }
 
 pub type Rules = List<Rule> where it.size <= 4096
 
-// A filter's rules, together with the table that they were submitted with.
-pub data Filter { default: Action, rules: Rules, table: CallTable }
-pub Filter is Json
+// A filter's rules, together with the table and any policy that they were submitted with.
+pub data Filter { default: Action, rules: Rules, table: CallTable, policy: Policy? = none }
+pub Filter is Json { null_is_none = false }
 
 // Why a call got its action. A rule is given by its index in `Filter.rules`.
 pub type Reason = rule(Size) | default | undeclared_token
@@ -110,9 +111,11 @@ pub fn Filter.first_undeclared_tokens(self) -> List<Text> {
   tokens
 }
 
-// Returns how many rules and routines it lists, which is roughly what it and its gaps cost to keep.
+// Returns how many rules, routines, blocked names and waivers it lists, which is roughly what it
+// and its report cost to keep.
 pub fn Filter.entry_count(self) -> Int {
   var count = @rules.size
   for _, architecture in @table { count += architecture.routines.size }
+  if @policy is some(policy) { count += policy.block.size + policy.waive.size }
   count
 }

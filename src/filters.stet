@@ -75,6 +75,7 @@ fn submit(
   room = capacity.max_bytes_being_parsed()
   response = slots.run_when_free_by_size("uploads", body.bytes.size, room, 30s, () => {
     filter = sent.read()
+    if filter.policy is some(policy) { policy.check_against(filter.table) }
     database.write(request, caller, (state, tx) => {
       Accepted(summarize(name, replace_filter(edit state, edit tx, team, name, filter))).respond()
     })

@@ -3,7 +3,7 @@ import server/access_test { Customer }
 import server/request_search
 import server/scenarios
 import server/two_worlds
-import ./samples { filter_json, rule_json }
+import ./samples { filter_json, rule_json, waiver_json, with_policy }
 import ./scenes { add_teammate, create_key, create_team, sign_up }
 
 with scenarios
@@ -16,7 +16,9 @@ fn set_up_customer(name: Str) -> Customer {
   spare = add_teammate(founder, team, "{name}-spare")
   (key, spare_key) = (create_key(founder, team), create_key(founder, team))
   rules = [rule_json("x86_64", 59, 59, "deny"), rule_json("{name}-token", 0, 9, "allow")]
-  _ = founder.put("{team}/filters/{name}-sandbox", filter_json("allow", rules))
+  waivers = [waiver_json("i386", 11, "{name}-loader")]
+  filter = with_policy(filter_json("allow", rules), ["execve"], waivers)
+  _ = founder.put("{team}/filters/{name}-sandbox", filter)
   _ = scenes.scanned(founder, "{team}/filters/{name}-sandbox")
   Customer {
     people: [founder, key.client],
@@ -50,7 +52,8 @@ test "nobody else can tell that a team has a filter, gaps, another member or a k
     _ = worlds.secretly(owner: ann, outsiders: neighbors + [scenarios.anonymous()], () => {
       expect cy.post("{team}/members", scenes.invite(ann, team)).status() == 204
       _ = create_key(ann, team)
-      _ = ann.put("{team}/filters/ci", filter_json("allow", [rule_json("x86_64", 59, 59, "deny")]))
+      filter = filter_json("allow", [rule_json("x86_64", 59, 59, "deny")])
+      _ = ann.put("{team}/filters/ci", with_policy(filter, ["execve"]))
       scenes.scanned(ann, "{team}/filters/ci")
     })
   })

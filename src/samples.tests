@@ -10,12 +10,42 @@ pub const sample_table = `
   }
   `
 
+// The table in README.md's first example.
+pub const short_table = `
+  {
+    "x86_64": {"alternate_abi": true, "routines": [[0, "read"], [59, "execve"]]},
+    "i386": {"alternate_abi": false, "routines": [[3, "read"], [11, "execve"]]}
+  }
+  `
+
 pub fn rule_json(token: Str, from: Int, to: Int, action: Str) -> Text {
   json.object().put("token", token).put("from", from).put("to", to).put("action", action).finish()
 }
 
 pub fn filter_json(default: Str, rules: [Text], table: Str = sample_table) -> Text {
   "\{\"default\": \"{default}\", \"rules\": [{rules.join(", ")}], \"table\": {table}}"
+}
+
+// README.md's first example, with this action in its rule.
+pub fn example_json(action: Str = "deny") -> Text {
+  filter_json("allow", [rule_json("x86_64", 59, 59, action)], short_table)
+}
+
+pub fn waiver_json(token: Str, number: Int, reason: Str) -> Text {
+  json.object().put("token", token).put("number", number).put("reason", reason).finish()
+}
+
+pub fn policy_json(block: [Text], waive: [Text] = []) -> Text {
+  "\{\"block\": [{block.map(name => json.quote(name)).join(", ")}], \"waive\": [{waive.join(", ")}]}"
+}
+
+// Adds the field "policy" to a filter's JSON.
+pub fn with_policy_json(filter: Str, policy: Str) -> Text {
+  "{filter.trim_suffix("}")}, \"policy\": {policy}}"
+}
+
+pub fn with_policy(filter: Str, block: [Text], waive: [Text] = []) -> Text {
+  with_policy_json(filter, policy_json(block, waive))
 }
 
 pub fn sample_filter(default: Str, rules: [Text], table: Str = sample_table) -> Filter {

@@ -167,7 +167,7 @@ fn State.entry_count(self, team: Reader) -> Int {
   })
 }
 
-// Returns how many rules and routines all teams' filters list.
+// Returns how many entries all teams' filters have.
 pub fn State.total_entries(self) -> Size { @filters.sum_by(it => it.entries, "") }
 
 fn belongs_to<T>(row: Private<T>?, team: Str) -> Bool { row is none or row?.owner == team }
@@ -257,7 +257,7 @@ pub State is saved_state.Stored {
     tx.guard_rule(
       "entries per team",
       few_entries,
-      message: "A team's filters can list at most 1,000,000 rules and routines in all.",
+      message: "A team's filters can have at most 1,000,000 entries in all.",
     )
 
     within_capacity = after.total_entries() <= max(before.total_entries(), capacity.max_entries())

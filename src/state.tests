@@ -3,6 +3,8 @@ import bytes
 import settings
 import sha256
 import ./capacity { Capacity }
+import ./filter { Rule }
+import ./policy { Policy, Waiver }
 import ./samples { Shape, sample_filter }
 
 with settings.Given = settings.give(Capacity { max_entries: 2_000_000 })
@@ -140,23 +142,40 @@ test "only a scan saves a report, and a filter that's replaced loses it" {
   )
 }
 
-test "a team's filters list at most 1,000,000 rules and routines" {
-  routines = List.filled_by(2000, i => "[{i}, \"read\"]").join(",")
-  architectures =
-    List.filled_by(10, i => "\"{i}\": \{\"alternate_abi\": false, \"routines\": [{routines}]}")
-  large = Frozen.of(sample_filter("allow", [], "\{{architectures.join(",")}}"))
-  rule_count = each(0, 1)
-  rules = List.filled(rule_count, samples.rule_json("a", 0, 0, "deny"))
-  last = Frozen.of(sample_filter("allow", rules, `{"a": {"alternate_abi": false, "routines": []}}`))
-  is_kept = is_allowed(
+// Returns whether a team that has 999,998 entries may add `last`.
+fn is_within_quota(last: Filter) -> Bool {
+  (large, smaller) = (Frozen.of(filter_of_reads(10, 2000)), Frozen.of(filter_of_reads(11, 1818)))
+  is_allowed(
     "ann",
-    state => for i in 0..=50 {
-      filter = if i < 50 { large } else { last }
+    state => for i, filter in List.filled(49, large) + [smaller, Frozen.of(last)] {
       state.filters.put(("red", "{i}"), Private("red", Submission { ..submission(), filter }))
     },
   )
+}
 
-  expect is_kept == (rule_count == 0)
+fn filter_of_reads(tokens: Size, routines_per_token: Size) -> Filter {
+  routines = List.filled_by(routines_per_token, i => "[{i}, \"read\"]").join(",")
+  architectures =
+    List.filled_by(tokens, i => "\"{i}\": \{\"alternate_abi\": false, \"routines\": [{routines}]}")
+  sample_filter("allow", [], "\{{architectures.join(",")}}")
+}
+
+test "a team's filters have at most 1,000,000 entries" {
+  (rule_count, routine_count, waiver_count) = (each(0, 1), each(1, 2), each(0, 1))
+  policy = Policy {
+    block: Set.of(["read"]),
+    waive: List.filled(waiver_count, Waiver { token: "0", number: 0, reason: "needed" }),
+  }
+
+  has_policy = each(false, true)
+  last = Filter {
+    ..filter_of_reads(1, routine_count),
+    rules: List.filled(rule_count, Rule { token: "0", from: 0, to: 0, action: :deny }),
+    policy: if has_policy { policy } else { none },
+  }
+
+  entries = rule_count + routine_count + if has_policy { 1 + waiver_count } else { 0 }
+  expect is_within_quota(last) == (entries <= 2)
 }
 
 // Each of these filters has six entries.

@@ -1,5 +1,4 @@
-import ./call_table { Architecture }
-import ./filter { Action, Rule }
+import ./model { World }
 import ./samples { rule_json, sample_filter }
 
 const bit = 0x4000_0000
@@ -53,74 +52,9 @@ test "a table with no routines has no gaps" {
   expect scan(filter) == Report { max_number: 0, counts: Counts { allowed: 2 }, gaps: GapList([]) }
 }
 
-// The model's world is small, so that rules and routines often overlap. The table declares x86 and
-// arm, and never mips.
-type SmallToken = x86 | arm | mips
-type SmallRoutine = open | kill | fork
-type SmallNumber = Int where 0 <= it <= 5
-data End { number: SmallNumber, has_bit: Bool }
-data SmallRule { token: SmallToken, ends: (End, End), action: Action }
-type SmallTable = List<SmallRoutine?> where it.size <= 6
-
-fn SmallRule.range(self) -> (Int, Int) {
-  one = @ends.0.number + if @ends.0.has_bit { bit } else { 0 }
-  other = @ends.1.number + if @ends.1.has_bit { bit } else { 0 }
-  (min(one, other), max(one, other))
-}
-
-fn architecture(routines: SmallTable, alternate_abi: Bool) -> Architecture {
-  var listed = Map<CallNumber, Routine>()
-  for number, routine in routines {
-    if routine is some(known) { listed[number] = known.name }
-  }
-
-  Architecture { alternate_abi, routines: listed }
-}
-
-data Tried { call: Call, routine: SmallRoutine?, action: Action }
-
-// The scan as SPEC.md words it, calling none of the real code.
-fn try_all(default: Action, rules: [SmallRule], x86: SmallTable, arm: SmallTable) -> List<Tried> {
-  highest = max(
-    x86.find_last_where(it => it is not none) else 0,
-    arm.find_last_where(it => it is not none) else 0,
-  )
-
-  var tried = List<Tried>()
-  for token in [SmallToken.x86, SmallToken.arm] {
-    routines = if token is :x86 { x86 } else { arm }
-    for offset in [0, bit] {
-      for number in 0..=highest {
-        raw = number + offset
-        first = rules.first_where(it => it.token == token and it.range().0 <= raw <= it.range().1)
-        is_routed = number < routines.size and (offset == 0 or token is :x86)
-        tried.push(Tried {
-          call: Call { token: token.name, number: raw },
-          routine: if is_routed { routines[number] } else { none },
-          action: first?.action else default,
-        })
-      }
-    }
-  }
-
-  tried
-}
-
-test "a scan agrees with a plain model" (
-  default: Action,
-  rules: List<SmallRule>,
-  x86: SmallTable,
-  arm: SmallTable,
-) {
-  report = scan(Filter {
-    default,
-    rules: rules.map(it => {
-      Rule { token: it.token.name, from: it.range().0, to: it.range().1, action: it.action }
-    }),
-    table: Map.of_pairs([("x86", architecture(x86, true)), ("arm", architecture(arm, false))]),
-  })
-
-  tried = try_all(default, rules, x86, arm)
+test "a scan agrees with a plain model" (world: World) {
+  report = scan(world.filter())
+  tried = world.try_all()
   var expected = List<(Call, Call)>()
   for allowed in tried {
     if allowed.action is not :allow or allowed.routine is none { continue }

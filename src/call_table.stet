@@ -28,7 +28,7 @@ pub Architecture is Json
 pub type CallTable = Map<Token, Architecture> where 1 <= it.size <= 32
 
 // Returns the routine that `number` reaches on this architecture, if any.
-pub fn Architecture.routine_at(self, number: RawNumber) -> Routine? {
+pub fn Architecture.routine_at(self, number: RawNumber) -> read Routine? {
   claim every listed, routine in @routines {
     (if number == listed { result == some(routine) })
       and (if number == listed + 0x4000_0000 and @alternate_abi { result == some(routine) })
@@ -43,6 +43,19 @@ pub fn Architecture.routine_at(self, number: RawNumber) -> Routine? {
   has_bit = @alternate_abi and number >= alternate_abi_bit
   listed = try CallNumber.of(if has_bit { number - alternate_abi_bit } else { number })
   @routines.get(listed)
+}
+
+// Returns every number that reaches a routine on this architecture, from the lowest up.
+pub fn Architecture.numbers(self) -> List<RawNumber> {
+  claim every number: RawNumber { result.has(number) == (@routine_at(number) is not none) }
+  claim every later in 0..result.size {
+    every earlier in 0..later { result[earlier] < result[later] }
+  }
+
+  listed = @routines.keys().sorted()
+  plain = listed.map(number => RawNumber(number))
+  if not @alternate_abi { return plain }
+  plain + listed.map(number => RawNumber(number + alternate_abi_bit))
 }
 
 pub fn routine_of(table: CallTable, call: Call) -> Routine? {

@@ -1,6 +1,7 @@
 // A slow, plain model of what a filter does with each call.
 import ./call_table { Architecture, Call, CallNumber, Routine }
 import ./filter { Action, Filter, Rule }
+import ./policy { Policy, Waiver }
 
 const bit = 0x4000_0000
 
@@ -75,4 +76,38 @@ pub fn World.try_all(self) -> List<Tried> {
   }
 
   tried
+}
+
+// `waive` picks among the calls that reach a blocked routine, so that the policy fits its table.
+pub data SmallPolicy { block: (SmallRoutine, SmallRoutine), waive: List<u8> }
+
+pub data SmallViolation { routine: Routine, call: Call, is_waived: Bool }
+
+fn SmallPolicy.blocked_calls(self, world: World) -> List<Tried> {
+  world.try_all().filter(it => it.routine == @block.0 or it.routine == @block.1)
+}
+
+pub fn SmallPolicy.waived_calls(self, world: World) -> List<Tried> {
+  blocked = @blocked_calls(world)
+  if blocked.is_empty() { return [] }
+  Set.of(@waive.map(pick => pick % blocked.size)).map(index => blocked[index])
+}
+
+pub fn SmallPolicy.policy(self, world: World) -> Policy {
+  Policy {
+    block: Set<Routine>.of([@block.0.name, @block.1.name]),
+    waive: @waived_calls(world).map(it => {
+      Waiver { token: it.call.token, number: it.call.number, reason: "needed" }
+    }),
+  }
+}
+
+// A violation is an allowed call that reaches a routine in `block`.
+pub fn SmallPolicy.violations(self, world: World) -> List<SmallViolation> {
+  waived = @waived_calls(world)
+  @blocked_calls(world).filter(it => it.action is :allow).map(it => SmallViolation {
+    routine: it.routine?.name else panic("it's blocked"),
+    call: it.call,
+    is_waived: waived.has(it),
+  })
 }

@@ -11,6 +11,7 @@ import ./access
 import ./call_table { Call, RawNumber, Token }
 import ./capacity
 import ./filter { Action, Filter }
+import ./policy_result { PolicyResult }
 import ./scan { Counts }
 import ./scanner { ScanJob }
 import ./state { database, FilterName, State, Submission }
@@ -28,7 +29,7 @@ pub fn add_routes(edit router: http.Router<Text>) {
 }
 
 pub type Status = pending | done
-pub data ScanResult { gaps: Int, max_number: Int, calls: Counts }
+pub data ScanResult { gaps: Int, max_number: Int, calls: Counts, policy: PolicyResult? }
 
 pub data Summary is Json {
   name: Text,
@@ -49,6 +50,7 @@ fn summarize(name: Str, submission: Submission) -> Summary {
       and shown.gaps == report.gaps.items().size
       and shown.calls == report.counts
       and shown.max_number == report.max_number
+      and shown.policy == report.policy
   }
 
   Summary {
@@ -58,7 +60,12 @@ fn summarize(name: Str, submission: Submission) -> Summary {
     undeclared_tokens: submission.filter.first_undeclared_tokens(),
     status: if submission.report is none { :pending } else { :done },
     result: submission.report.map(report => {
-      ScanResult { gaps: report.gaps.size(), max_number: report.max_number, calls: report.counts }
+      ScanResult {
+        gaps: report.gaps.size(),
+        max_number: report.max_number,
+        calls: report.counts,
+        policy: report.policy,
+      }
     }),
   }
 }
@@ -189,6 +196,19 @@ pub fn summary(
 
   claim if succeeds {
     state.stored(team, name) is some(latest) and result == summarize(name, latest)
+  }
+
+  // A build passes just when the filter that's stored now passes the policy that came with it.
+  claim if succeeds
+      and state.has_true_reports()
+      and state.stored(team, name) is some(latest)
+      and scan.scan(latest.filter) returns _
+      and result.result is some(shown) {
+    match latest.filter.policy {
+      none => shown.policy is none
+      some(policy) => shown.policy is some(judged)
+        and (judged.verdict is :passed) == policy_result.passes(latest.filter, policy)
+    }
   }
 
   summarize(name, access.viewer_for_filters(state, accounts, caller, team).submission(state, name))

@@ -2,6 +2,7 @@
 import json
 import ./call_table { Architecture, CallNumber, Routine, Token }
 import ./filter { Filter, Rule }
+import ./policy { Policy, Waiver }
 
 pub const sample_table = `
   {
@@ -29,6 +30,12 @@ pub fn filter_json(default: Str, rules: [Text], table: Str = sample_table) -> Te
 // README.md's first example, with this action in its rule.
 pub fn example_json(action: Str = "deny") -> Text {
   filter_json("allow", [rule_json("x86_64", 59, 59, action)], short_table)
+}
+
+// It blocks execve, and has a waiver that's used and one that isn't.
+pub fn example_with_waivers() -> Text {
+  waivers = [waiver_json("i386", 11, "=old loader"), waiver_json("x86_64", 59, "shell")]
+  with_policy(example_json(), ["execve"], waivers)
 }
 
 pub fn waiver_json(token: Str, number: Int, reason: Str) -> Text {
@@ -65,6 +72,7 @@ pub data Shape {
   routine_size: NameSize,
   undeclared_tokens: RuleCount,
   needs_escapes: Bool,
+  has_policy: Bool,
 }
 
 fn Shape.name(self, index: Int, size: NameSize) -> Text {
@@ -86,5 +94,13 @@ pub fn Shape.filter(self) -> Filter {
     Rule { token, from: 0, to: @routines_per_token, action: :deny }
   })
 
-  Filter { default: :allow, rules, table }
+  // Each waiver is for a call that's denied, so none is used.
+  policy = Policy {
+    block: Set.of(routines.values()),
+    waive: routines.keys().map(number => {
+      Waiver { token: @name(0, @token_size), number, reason: "r".repeat(100) }
+    }),
+  }
+
+  Filter { default: :allow, rules, table, policy: if @has_policy { policy } else { none } }
 }

@@ -5,6 +5,7 @@ import server/store
 import ./call_table { Call, CallNumber, RawNumber, Routine, Token, alternate_abi_bit, routine_of }
 import ./filter { Filter, Reason, Verdict }
 import ./gap_list { GapList }
+import ./policy_result { PolicyResult }
 
 // A call that the filter allows, though it denies another call that reaches the same routine. If it
 // denies several, `denied` is the first that the scan came to.
@@ -19,7 +20,12 @@ pub data Gap {
 // How many of the scanned calls got each action, whether or not they reach a routine.
 pub data Counts is Json { allowed: Int = 0, denied: Int = 0, trapped: Int = 0 }
 
-pub data Report { max_number: CallNumber, counts: Counts, gaps: GapList }
+pub data Report {
+  max_number: CallNumber,
+  counts: Counts,
+  gaps: GapList,
+  policy: PolicyResult? = none,
+}
 
 pub Report is store.Row {
   version = 2
@@ -74,6 +80,14 @@ pub fn scan(filter: Filter) -> Report {
   claim result.max_number == call_table.max_number(filter.table)
   claim result.counts.total() == filter.table.size * 2 * (result.max_number + 1)
 
+  claim match filter.policy {
+    none => result.policy is none
+    some(policy) => result.policy is some(found)
+      and found == policy_result.of(filter, policy)
+      and (found.verdict is :passed) == policy_result.passes(filter, policy)
+  }
+
+  judged = filter.policy.map(policy => policy_result.of(filter, policy))
   highest = call_table.max_number(filter.table)
   var counts = Counts {}, ways = List<Way>()
   for token, _ in filter.table {
@@ -90,7 +104,7 @@ pub fn scan(filter: Filter) -> Report {
     sweep(filter, token, alternate_abi_bit, alternate_abi_bit + highest, edit counts, edit ways)
   }
 
-  Report { max_number: highest, counts, gaps: GapList(gaps_among(ways)) }
+  Report { max_number: highest, counts, gaps: GapList(gaps_among(ways)), policy: judged }
 }
 
 // Counts each of a token's calls from `first` to `last`, and adds those that reach a routine.

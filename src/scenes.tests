@@ -32,6 +32,23 @@ pub fn scanned(client: TestClient, path: Str) -> Reply {
   client.get(path)
 }
 
+// Submits a filter that has to be accepted, and returns its summary once it's scanned.
+pub fn put_and_scan(client: TestClient, path: Str, filter: Str) -> Reply {
+  expect client.put(path, filter).status() == 202
+  scanned(client, path)
+}
+
+// Returns a summary's number of gaps, and then its policy's result.
+pub fn outcome(summary: Reply) -> (Int, Text, Int, Int, Text) {
+  (
+    summary.int_at("result.gaps"),
+    summary.text_at("result.policy.verdict"),
+    summary.int_at("result.policy.unwaived"),
+    summary.int_at("result.policy.waived"),
+    summary.json_at("result.policy.unused_waivers"),
+  )
+}
+
 pub fn create_key(member: TestClient, team: Str) -> Caller {
   body = json.object().put("label", "{member.name} ci").put("password", "{member.name} password")
   made = member.post("{team}/keys", body.finish())

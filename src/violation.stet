@@ -1,5 +1,5 @@
 // Finds the allowed calls that reach a routine which a policy blocks. They take little time to find
-// and would take much memory to keep, so a report has only their `Tally`.
+// and would take much memory to keep, so a report only counts them.
 import ./call_table { Architecture, Call, RawNumber, Routine, Token, routine_of }
 import ./filter { Filter, Reason, Verdict }
 import ./policy { Policy, Waiver, WaiverReason }

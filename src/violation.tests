@@ -1,5 +1,4 @@
 import ./model { SmallPolicy, World }
-import ./samples
 
 test "the violations agree with a plain model" (world: World, small: SmallPolicy) {
   (filter, policy) = (world.filter(), small.policy(world))

@@ -1,10 +1,8 @@
 // A scan's gaps as a CSV sheet.
 import csv
-import system
-import ./call_table { Call, alternate_abi_bit }
-import ./filter { Reason }
 import ./gap_list { GapList }
 import ./scan { Gap }
+import ./sheet_cells { cells_of, expected_cells, has_rows }
 
 // The sheet as README.md describes it. This shares nothing with the code that writes it.
 spec fn expected_rows(gaps: [Gap]) -> [List<Text>] {
@@ -21,31 +19,7 @@ spec fn expected_row(gap: Gap) -> List<Text> {
     + expected_cells(gap.denied, gap.denied_by)
 }
 
-spec fn expected_cells(call: Call, reason: Reason) -> List<Text> {
-  [
-    call.token,
-    "{call.number}",
-    if (call.number / 0x4000_0000) % 2 == 1 { "yes" } else { "no" },
-    match reason {
-      :rule(index) => "rules[{index}]"
-      :default => "default"
-      :undeclared_token => "undeclared_token"
-    },
-  ]
-}
-
-// True if a CSV reader accepts `text` and finds just the expected rows, once the marks that stop a
-// cell from running as a formula are removed.
-pub spec fn shows(text: [u8], gaps: [Gap]) -> Bool {
-  (found, expected) = (csv.table_of(text, ','), expected_rows(gaps))
-  csv.is_table(text, ',', system.no_limit)
-    and found.size == expected.size
-    and every row in 0..expected.size {
-      found[row].size == expected[row].size and every column in 0..expected[row].size {
-        csv.reads_back_as(found[row][column], expected[row][column], true)
-      }
-    }
-}
+pub spec fn shows(text: [u8], gaps: [Gap]) -> Bool { has_rows(text, expected_rows(gaps)) }
 
 pub fn of(gaps: GapList) -> csv.Writer {
   claim shows(result.pending_text(), gaps.items())
@@ -84,12 +58,4 @@ fn row_of(gap: Gap) -> List<Text> {
   claim result == expected_row(gap)
 
   [gap.routine] + cells_of(gap.allowed, gap.allowed_by) + cells_of(gap.denied, gap.denied_by)
-}
-
-// The number keeps its alternate-ABI bit, so that it can be copied into a rule.
-fn cells_of(call: Call, reason: Reason) -> List<Text> {
-  claim result == expected_cells(call, reason)
-
-  has_bit = (call.number & alternate_abi_bit) != 0
-  [call.token, "{call.number}", if has_bit { "yes" } else { "no" }, reason.label()]
 }

@@ -1,11 +1,11 @@
 // The download of a filter's gaps.
 import csv
-import error
 import server/http { Request, Response, SignedIn }
 import server/members { Members }
 import server/sheets
 import server/verbs { Verbs }
 import ./access
+import ./downloads { Wanted }
 import ./gap_sheet
 import ./scan
 import ./state { database, FilterName, State }
@@ -13,11 +13,6 @@ import ./state { database, FilterName, State }
 pub fn add_routes(edit router: http.Router<Text>) {
   router.read("GET /teams/:team/filters/:name/gaps.csv", download)
 }
-
-// A script names its own scan, so that it can't mistake another submission's gaps for its own. An
-// empty `scan` is refused too, as it's probably a variable that wasn't set.
-data Wanted { scan: Text? }
-Wanted is http.Query { null_is_none = false }
 
 fn download(
   caller: SignedIn<Text>,
@@ -40,12 +35,7 @@ pub fn sheet_for(
   name: Str,
   scan_id: Text?,
 ) -> csv.Writer {
-  // The team gets a sheet as soon as the scan is done, unless it asks for another scan's.
-  claim succeeds
-    == (access.is_insider(state, accounts, caller, team)
-      and state.stored(team, name) is some(latest)
-      and latest.report is not none
-      and (scan_id is none or scan_id == latest.scan_id))
+  claim succeeds == downloads.is_ready(state, accounts, caller, team, name, scan_id)
 
   // The sheet shows just what a scan of the stored filter finds.
   claim if succeeds
@@ -56,11 +46,5 @@ pub fn sheet_for(
   }
 
   submission = access.viewer_for_filters(state, accounts, caller, team).submission(state, name)
-  if scan_id is some(id) and id != submission.scan_id {
-    fail error.conflict("that isn't the filter's latest scan", code: "scan_replaced")
-  }
-
-  // An empty sheet would pass for a filter that has no gaps.
-  report = submission.report else fail error.conflict("the scan isn't done", code: "scan_pending")
-  gap_sheet.of(report.gaps)
+  gap_sheet.of(downloads.finished_report(submission, scan_id).gaps)
 }

@@ -35,7 +35,7 @@ None.
 - Gaps come in the table's order of tokens, then by number. The denied call beside each is the first
   in that order.
 - The CSV is written for spreadsheets: it begins with a byte-order mark, and a cell that could run as
-  a formula gets a leading `'`.
+  a formula gets a leading `'`. The cells in its row are then quoted.
 - Only a filter's latest submission, with its policy and its results, is kept.
 - `"policy": null` gets 400, and so does an empty `?action=`.
 - A waiver's reason is kept as it's written, even if it's only spaces.

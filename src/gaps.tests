@@ -3,20 +3,11 @@ import json
 import server/scenarios { Reply, kill, set_disk_fault, start, wait }
 import ./main
 import ./samples { filter_json, rule_json }
-import ./scenes { create_team, scanned, sign_up }
+import ./scenes { cells, create_team, rows, scanned, sign_up }
 
 with scenarios
 
 const header = "routine,allowed_token,allowed_number,allowed_alternate_abi,allowed_by,denied_token,denied_number,denied_alternate_abi,denied_by"
-
-// Reads the sheet as a spreadsheet would, so a cell keeps any ' that was put before it.
-fn cells(reply: Reply) -> List<List<Text>> {
-  expect reply.status() == 200 and reply.body.starts_with("\u{feff}")
-  csv.rows(reply.body, ',')
-}
-
-// This is for sheets in which no cell has a comma of its own.
-fn rows(reply: Reply) -> List<Text> { cells(reply).map(row => row.join(",")) }
 
 test "a team downloads the gaps, fixes them, and scans again" {
   scenarios.run(main.main, () => {

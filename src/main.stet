@@ -24,6 +24,7 @@ import ./privacy
 import ./scanner
 import ./state { database }
 import ./teams
+import ./violations
 
 // A team's rows can only be read by those whom access.stet has let in, by their scan, and by
 // the rules.
@@ -47,6 +48,7 @@ fn add_routes(edit router: http.Router<Text>) {
   router.with(http.Options { caller_kinds: ["_", "team_key"] }, group => {
     filters.add_routes(edit group)
     gaps.add_routes(edit group)
+    violations.add_routes(edit group)
   })
 
   scanner.add_background_work(edit router)

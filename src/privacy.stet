@@ -1,4 +1,4 @@
-// Proves that a team's filters and gaps make no difference to what anyone outside it is sent.
+// Proves that a team's filters and results make no difference to what anyone outside it is sent.
 // Nothing calls this code.
 import csv
 import error
@@ -10,6 +10,7 @@ import ./call_table { Call }
 import ./filters { Evaluation, FiltersResponse, Summary }
 import ./gaps
 import ./state { State, Submission }
+import ./violations
 
 // Every GET route that reads filters, with its inputs. Add a case for each new one.
 pub type Get =
@@ -18,6 +19,7 @@ pub type Get =
   | source(name: Text)
   | evaluation(name: Text, call: Call)
   | sheet(name: Text, scan_id: Text?)
+  | violations(name: Text, scan_id: Text?)
 
 type Outcome =
   | summaries(FiltersResponse)
@@ -51,6 +53,8 @@ fn reply_to(
     :evaluation(name, call) =>
       :evaluation(filters.evaluation(state, accounts, caller, team, name, call))
     :sheet(name, scan_id) => :sheet(gaps.sheet_for(state, accounts, caller, team, name, scan_id))
+    :violations(name, scan_id) =>
+      :sheet(violations.sheet_for(state, accounts, caller, team, name, scan_id))
   }
 }
 

@@ -1,4 +1,5 @@
 // Steps that the scenes share. A scene runs the real server on a simulated network, disk and clock.
+import csv
 import json
 import server/scenarios { Reply, TestClient, anonymous, as_user, becomes_true }
 
@@ -48,6 +49,15 @@ pub fn outcome(summary: Reply) -> (Int, Text, Int, Int, Text) {
     summary.json_at("result.policy.unused_waivers"),
   )
 }
+
+// Reads the sheet as a spreadsheet would, so a cell keeps any ' that was put before it.
+pub fn cells(reply: Reply) -> List<List<Text>> {
+  expect reply.status() == 200 and reply.body.starts_with("\u{feff}")
+  csv.rows(reply.body, ',')
+}
+
+// This is for sheets in which no cell has a comma of its own.
+pub fn rows(reply: Reply) -> List<Text> { cells(reply).map(row => row.join(",")) }
 
 pub fn create_key(member: TestClient, team: Str) -> Caller {
   body = json.object().put("label", "{member.name} ci").put("password", "{member.name} password")

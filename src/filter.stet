@@ -12,6 +12,9 @@ pub data Rule { token: Token, from: RawNumber, to: RawNumber, action: Action }
 
 pub type Rules = List<Rule> where it.size <= 4096
 
+// The most bytes that a filter's JSON may have.
+pub const max_filter_bytes = 2_000_000
+
 // A filter's rules, together with the table and any policy that they were submitted with.
 pub data Filter { default: Action, rules: Rules, table: CallTable, policy: Policy? = none }
 pub Filter is Json { null_is_none = false }

@@ -10,7 +10,7 @@ import server/verbs { Verbs }
 import ./access
 import ./call_table { Call, RawNumber, Token }
 import ./capacity
-import ./filter { Action, Filter }
+import ./filter { Action, Filter, max_filter_bytes }
 import ./policy_result { PolicyResult }
 import ./scan { Counts }
 import ./scanner { ScanJob }
@@ -23,7 +23,7 @@ pub fn add_routes(edit router: http.Router<Text>) {
   router.read("GET /teams/:team/filters/:name/evaluate", evaluate)
   router.write("DELETE /teams/:team/filters/:name", delete)
 
-  router.with(http.Options { max_body: 2_000_000, cpu: 1s }, group => {
+  router.with(http.Options { max_body: max_filter_bytes, cpu: 1s }, group => {
     group.write("PUT /teams/:team/filters/:name", submit)
   })
 }

@@ -9,6 +9,7 @@ import server/private_rows { Private }
 import ./call_table { Call }
 import ./filters { Evaluation, FiltersResponse, Summary }
 import ./gaps
+import ./repair { Stop }
 import ./state { State, Submission }
 import ./violations
 
@@ -20,6 +21,7 @@ pub type Get =
   | evaluation(name: Text, call: Call)
   | sheet(name: Text, scan_id: Text?)
   | violations(name: Text, scan_id: Text?)
+  | repaired(name: Text, scan_id: Text?, stop: Stop)
 
 type Outcome =
   | summaries(FiltersResponse)
@@ -55,6 +57,8 @@ fn reply_to(
     :sheet(name, scan_id) => :sheet(gaps.sheet_for(state, accounts, caller, team, name, scan_id))
     :violations(name, scan_id) =>
       :sheet(violations.sheet_for(state, accounts, caller, team, name, scan_id))
+    :repaired(name, scan_id, stop) =>
+      :source(violations.repaired_source(state, accounts, caller, team, name, scan_id, stop))
   }
 }
 

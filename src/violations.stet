@@ -1,20 +1,23 @@
-// The download of a filter's violations.
+// The downloads for a filter that has a policy: its violations, and its repair.
 import csv
 import error
+import json
 import server/http { Request, Response, SignedIn }
 import server/members { Members }
 import server/sheets
 import server/verbs { Verbs }
 import ./access
 import ./downloads { Wanted }
-import ./filter { Filter }
+import ./filter { Filter, max_filter_bytes }
 import ./policy { Policy }
+import ./repair { Stop }
 import ./state { database, FilterName, State }
 import ./violation
 import ./violation_sheet
 
 pub fn add_routes(edit router: http.Router<Text>) {
   router.read("GET /teams/:team/filters/:name/violations.csv", download)
+  router.read("GET /teams/:team/filters/:name/repaired", show_repaired)
 }
 
 fn download(
@@ -52,6 +55,53 @@ pub fn sheet_for(
 
   filter = scanned_filter(state, accounts, caller, team, name, scan_id)
   violation_sheet.of(violation.find(filter, policy_of(filter)))
+}
+
+// An empty `action` is refused, and isn't taken for the default.
+data RepairQuery { action: Stop = :deny }
+RepairQuery is http.Query { null_is_none = false }
+
+fn show_repaired(
+  caller: SignedIn<Text>,
+  request: Request,
+  team: Str,
+  name: FilterName,
+  wanted: Wanted,
+  asked: RepairQuery,
+) -> Response {
+  accounts = database.members()
+  database.read(request, state => {
+    http.json(200, repaired_source(state, accounts, caller, team, name, wanted.scan, asked.action))
+  })
+}
+
+pub fn repaired_source(
+  state: State,
+  accounts: Members,
+  caller: SignedIn<Text>,
+  team: Str,
+  name: Str,
+  scan_id: Text?,
+  stop: Stop,
+) -> Text {
+  // The team gets the repair of the stored filter, unless that would be too large to put.
+  claim if downloads.is_ready(state, accounts, caller, team, name, scan_id)
+      and state.stored(team, name) is some(latest)
+      and latest.filter.policy is some(policy)
+      and repair.repaired(latest.filter, policy, stop) is some(fixed)
+      and json.encode(fixed).size <= 2_000_000 {
+    succeeds and result == json.encode(fixed)
+  } else {
+    fails
+  }
+
+  filter = scanned_filter(state, accounts, caller, team, name, scan_id)
+  if repair.repaired(filter, policy_of(filter), stop) is some(fixed) {
+    source = json.encode(fixed)
+    if source.size <= max_filter_bytes { return source }
+  }
+
+  fail error.conflict("the repaired filter would be too large", code: "repair_too_large")
 }
 
 fn scanned_filter(

@@ -1,14 +1,15 @@
 import csv
 import json
 import server/scenarios { Reply, kill, set_disk_fault, start }
+import ./filter { Action, Rule }
 import ./main
 import ./samples { example_json, filter_json, rule_json, short_table, waiver_json, with_policy }
-import ./scenes { cells, create_key, create_team, put_and_scan, rows, sign_up }
+import ./scenes { cells, create_key, create_team, outcome, put_and_scan, rows, sign_up }
 
 with scenarios
 
 const header = "routine,token,number,alternate_abi,allowed_by,waiver"
-const routes: List<Text> = ["violations.csv"]
+const routes: List<Text> = ["violations.csv", "repaired"]
 
 fn blocking_execve(filter: Str) -> Text { with_policy(filter, ["execve"]) }
 
@@ -105,5 +106,113 @@ test "the team's key gets in, and an outsider can't tell whether there's a polic
       expect reply.status() == 404
       expect reply.body == outsider.get("{team}/filters/none/{route}").body
     }
+  })
+}
+
+fn rules_of(reply: Reply) -> List<(Text, Int, Int, Action)> {
+  json.decode<Filter>(reply.body).rules
+    .map(it => (Text(it.token), Int(it.from), Int(it.to), it.action))
+}
+
+test "a team fetches the repair, which stores nothing, and passes once it's put" {
+  scenarios.run(main.main, () => {
+    ann = sign_up("ann").client
+    path = "{create_team(ann)}/filters/ci"
+    summary = put_and_scan(ann, path, samples.example_with_waivers())
+    (first_scan, source) = (summary.text_at("scan"), ann.get("{path}/source"))
+    repaired = ann.get("{path}/repaired?scan={first_scan}")
+    expect rules_of(repaired)
+      == [("x86_64", 1_073_741_883, 1_073_741_883, :deny), ("x86_64", 59, 59, :deny)]
+    expect repaired.json_at("policy") == source.json_at("policy")
+    expect ann.get("{path}/repaired?action=deny").body == repaired.body
+    expect ann.get(path).body == summary.body and ann.get("{path}/source").body == source.body
+
+    expect outcome(put_and_scan(ann, path, repaired.body)) == (1, "pass", 0, 1, "[1]")
+    expect ann.get("{path}/repaired").body == repaired.body
+    expect routes.all(
+      route => is_conflict(ann.get("{path}/{route}?scan={first_scan}"), "scan_replaced")
+    )
+  })
+}
+
+test "a filter that passes comes back unchanged" {
+  scenarios.run(main.main, () => {
+    ann = sign_up("ann").client
+    path = "{create_team(ann)}/filters/ci"
+    filter = filter_json("deny", [rule_json("x86_64", 0, 0, "allow")], short_table)
+    _ = put_and_scan(ann, path, blocking_execve(filter))
+    expect ann.get("{path}/repaired").body == ann.get("{path}/source").body
+  })
+}
+
+test "a run stops at a waiver or another routine, and its rule can trap but not allow" {
+  table =
+    `{"t": {"alternate_abi": true, "routines": [[1, "a"], [2, "b"], [3, "a"], [4, "c"], [5, "a"]]}}`
+  filter = with_policy(filter_json("allow", [], table), ["a", "b"], [waiver_json("t", 2, "needed")])
+  scenarios.run(main.main, () => {
+    ann = sign_up("ann").client
+    path = "{create_team(ann)}/filters/ci"
+    expect outcome(put_and_scan(ann, path, filter)) == (0, "fail", 7, 1, "[]")
+    expect rules_of(ann.get("{path}/repaired?action=trap")) == [
+      ("t", 1, 1, :trap),
+      ("t", 3, 3, :trap),
+      ("t", 5, 5, :trap),
+      ("t", 1_073_741_825, 1_073_741_827, :trap),
+      ("t", 1_073_741_829, 1_073_741_829, :trap),
+    ]
+
+    for action in ["allow", "Trap", "kill", ""] {
+      reply = ann.get("{path}/repaired?action={action}")
+      expect reply.status() == 400 and reply.text_at("field") == "action"
+    }
+  })
+}
+
+test "a repair can have 4,096 rules, and no more" {
+  routines = List.filled_by(2048, i => "[{2 * i}, \"a\"]").join(", ")
+  table = "\{\"t\": \{\"alternate_abi\": true, \"routines\": [{routines}]}}"
+  scenarios.run(main.main, () => {
+    ann = sign_up("ann").client
+    path = "{create_team(ann)}/filters/ci"
+    filter = with_policy(filter_json("allow", [], table), ["a"])
+    expect outcome(put_and_scan(ann, path, filter)) == (0, "fail", 4096, 0, "[]")
+    repaired = ann.get("{path}/repaired")
+    expect repaired.int_at("rules.size") == 4096
+    expect outcome(put_and_scan(ann, path, repaired.body)) == (0, "pass", 0, 0, "[]")
+
+    one_rule = [rule_json("t", 1, 1, "allow")]
+    _ = put_and_scan(ann, path, with_policy(filter_json("allow", one_rule, table), ["a"]))
+    expect is_conflict(ann.get("{path}/repaired"), "repair_too_large")
+    expect rows(ann.get("{path}/violations.csv")).size == 1 + 4096
+  })
+}
+
+// It has one violation. Most of its bytes are in rules for a token that's all escapes, and
+// `padding` adds more in the names of routines that aren't blocked.
+fn padded_filter(padding: Size) -> Text {
+  rules = List.filled(4095, rule_json("\u{1}".repeat(64), 1_000_000_000, 1_000_000_000, "allow"))
+  routines = List.filled_by(2047, i => {
+    name = "\u{1}".repeat(4) + "b".repeat((padding - 60 * i).clamp(0, 60))
+    "[{i + 1},{json.quote(name)}]"
+  })
+
+  table = "\{\"t\":\{\"alternate_abi\":false,\"routines\":[[0,\"a\"],{routines.join(",")}]}}"
+  with_policy(filter_json("allow", rules, table), ["a"]).replace(" ", "")
+}
+
+test "a repair can have as many bytes as can be put, and no more" {
+  set_time_limit(2m)
+  new_rule = rule_json("t", 0, 0, "deny") + ","
+  padding = 2_000_000 - padded_filter(0).size - new_rule.size
+  scenarios.run(main.main, () => {
+    ann = sign_up("ann").client
+    path = "{create_team(ann)}/filters/ci"
+    _ = put_and_scan(ann, path, padded_filter(padding))
+    repaired = ann.get("{path}/repaired").body
+    expect repaired.size == 2_000_000
+    expect outcome(put_and_scan(ann, path, repaired)) == (0, "pass", 0, 0, "[]")
+
+    _ = put_and_scan(ann, path, padded_filter(padding + 1))
+    expect is_conflict(ann.get("{path}/repaired"), "repair_too_large")
   })
 }

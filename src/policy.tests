@@ -52,13 +52,15 @@ test "a malformed policy is refused, and the reply says where" {
     ann = sign_up("ann").client
     path = "{create_team(ann)}/filters/ci"
     expect ann.put(path, with_policy(example_json(), ["execve"])).status() == 202
-    before = (scanned(ann, path).body, ann.get("{path}/source").body)
+    _ = scanned(ann, path)
+    suffixes = ["", "/source", "/violations.csv"]
+    before = suffixes.map(suffix => ann.get("{path}{suffix}").body)
     for (policy, field) in cases {
       reply = ann.put(path, samples.with_policy_json(example_json(), policy))
       expect reply.status() == 400 and reply.text_at("field") == field
     }
 
-    expect (ann.get(path).body, ann.get("{path}/source").body) == before
+    expect suffixes.map(suffix => ann.get("{path}{suffix}").body) == before
   })
 }
 

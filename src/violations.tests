@@ -1,6 +1,7 @@
 import csv
 import json
-import server/scenarios { Reply, kill, set_disk_fault, start }
+import tasks
+import server/scenarios { Reply, kill, set_disk_fault, start, wait }
 import ./filter { Action, Rule }
 import ./main
 import ./samples { example_json, filter_json, rule_json, short_table, waiver_json, with_policy }
@@ -106,6 +107,27 @@ test "the team's key gets in, and an outsider can't tell whether there's a polic
       expect reply.status() == 404
       expect reply.body == outsider.get("{team}/filters/none/{route}").body
     }
+  })
+}
+
+test "when policies race, the verdict and the sheet are those of the one that's kept" {
+  waivers = [waiver_json("i386", 11, "old loader"), waiver_json("x86_64", 1_073_741_883, "x32")]
+  scenarios.run(main.main, () => {
+    ann = sign_up("ann").client
+    path = "{create_team(ann)}/filters/ci"
+    replies = simulate(only: [], () => {
+      sent = tasks.map_index(
+        3,
+        i => ann.put(path, with_policy(example_json(), ["execve"], waivers[..i])),
+      )
+      wait(1s)
+      sent
+    })
+
+    kept = scenes.scanned(ann, path)
+    waived = replies.find_where(it => it.text_at("scan") == kept.text_at("scan")) else -1
+    expect outcome(kept) == (2, ["fail", "fail", "pass"][waived], 2 - waived, waived, "[]")
+    expect cells(ann.get("{path}/violations.csv"))[1..].count(row => row[5] != "") == waived
   })
 }
 

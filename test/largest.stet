@@ -4,7 +4,7 @@ import exec
 import json
 import tasks
 import web
-import ./steps { Counts, ScanResult, smallest_filter, submit, wait_for_scans }
+import ./steps { Counts, PolicyResult, ScanResult, smallest_filter, submit, wait_for_scans }
 
 const token_count = 32
 const routines_per_token = 2048
@@ -31,6 +31,28 @@ fn largest_filter() -> Text {
   })
 
   "\{\"default\":\"allow\",\"rules\":[{rules.join(",")}],\"table\":\{{table.join(",")}}}"
+}
+
+fn repair_the_largest_policy(api: web.Client) {
+  team = steps.create_team(api)
+  submit(api, team, "ci", steps.largest_policy())
+  if policy_result(api, team) != PolicyResult { verdict: "fail", unwaived: 129_024, waived: 2048 } {
+    panic("the verdict is wrong")
+  }
+
+  sheet = api.request("/teams/{team}/filters/ci/violations.csv", web.Request { max_body: 64 << 20 })
+  if sheet.text().lines().size != 131_072 + 1 { panic("the sheet lacks some violations") }
+
+  submit(api, team, "ci", api.get("/teams/{team}/filters/ci/repaired").text())
+  if policy_result(api, team) != PolicyResult { verdict: "pass", unwaived: 0, waived: 2048 } {
+    panic("the repair doesn't pass")
+  }
+}
+
+// Waits for the scan of the team's only filter.
+fn policy_result(api: web.Client, team: Str) -> PolicyResult? {
+  wait_for_scans(api, team)
+  steps.summaries(api, team)[0].result?.policy
 }
 
 fn main() {
@@ -63,5 +85,6 @@ fn main() {
     panic("the filter has changed")
   }
 
+  repair_the_largest_policy(api)
   if exec.stop(server, :term, 30s) is not :exited(0) { panic("the server didn't stop cleanly") }
 }

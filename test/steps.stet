@@ -17,11 +17,27 @@ pub fn filter_of_gaps() -> Text {
   "\{\"default\":\"allow\",\"rules\":[{rule}],\"table\":\{{table.join(",")}}}"
 }
 
+// It has the most violations, names and waivers that a filter can, and 69,632 entries. Each token
+// lists the same 2,048 routines, and the first token's plain numbers are waived.
+pub fn largest_policy() -> Text {
+  tokens = List.filled_by(32, i => json.quote("{i}".pad_start(64, 't')))
+  names = List.filled_by(2048, i => "\"routine_{i}\"")
+  routines = List.filled_by(2048, i => "[{i},{names[i]}]").join(",")
+  table = tokens.map(token => "{token}:\{\"alternate_abi\":true,\"routines\":[{routines}]}")
+  waivers = List.filled_by(2048, i => {
+    "\{\"token\":{tokens[0]},\"number\":{i},\"reason\":\"{"w".repeat(100)}\"}"
+  })
+
+  policy = "\{\"block\":[{names.join(",")}],\"waive\":[{waivers.join(",")}]}"
+  "\{\"default\":\"allow\",\"rules\":[],\"table\":\{{table.join(",")}},\"policy\":{policy}}"
+}
+
 data Joined is Json { token: Text }
 data Refusal is Json { error: Text }
 data Team is Json { id: Text }
 pub data Counts { allowed: Int, denied: Int }
-pub data ScanResult { gaps: Int, calls: Counts }
+pub data PolicyResult { verdict: Text, unwaived: Int, waived: Int }
+pub data ScanResult { gaps: Int, calls: Counts, policy: PolicyResult? = none }
 pub data Summary { result: ScanResult? }
 data Summaries is Json { filters: List<Summary> }
 

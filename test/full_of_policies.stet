@@ -1,0 +1,56 @@
+// Fills the built server with the costliest policies, and restarts it.
+import exec
+import json
+import tasks
+import web
+import ./steps { submit, submit_if_room, wait_for_scans }
+
+// It has 2,052 entries and 513 gaps. Half of the entries are waivers with the longest token and
+// reason, which cost more than names do. A routine can have two, so its list is half as long.
+fn costliest_policy() -> Text {
+  token = json.quote("t".repeat(64))
+  names = List.filled_by(513, i => json.quote("{i}".pad_start(64, 'r')))
+  routines = List.filled_by(513, i => "[{i},{names[i]}]").join(",")
+  waivers = List.filled_by(1025, i => {
+    "\{\"token\":{token},\"number\":{i / 2 + ((i % 2) << 30)},\"reason\":\"{"w".repeat(100)}\"}"
+  })
+
+  rule = "\{\"token\":{token},\"from\":0,\"to\":512,\"action\":\"deny\"}"
+  table = "\{{token}:\{\"alternate_abi\":true,\"routines\":[{routines}]}}"
+  policy = "\{\"block\":[{names.join(",")}],\"waive\":[{waivers.join(",")}]}"
+  "\{\"default\":\"allow\",\"rules\":[{rule}],\"table\":{table},\"policy\":{policy}}"
+}
+
+fn start() -> exec.Child {
+  steps.start([exec.EnvVar { name: "STET_MEMORY", value: "600M" }])
+}
+
+// Waits for the teams' scans, and returns each filter's number of unwaived violations.
+fn unwaived_counts(api: web.Client, teams: [Text]) -> List<Int> {
+  teams.flat_map(team => {
+    wait_for_scans(api, team)
+    steps.summaries(api, team).filter_map(summary => summary.result?.policy?.unwaived)
+  })
+}
+
+fn main() {
+  var server = start()
+  (ann, bo) = (steps.sign_up("ann"), steps.sign_up("bo"))
+  (quiet, busy) = (steps.create_team(ann), List.filled_by(6, _ => steps.create_team(bo)))
+  large = steps.largest_policy()
+  submit(ann, quiet, "large", large)
+
+  filter = costliest_policy()
+  had_room =
+    tasks.map_index(600, max_tasks: 64, i => submit_if_room(bo, busy[i % 6], "{i}", filter))
+  kept = had_room.count(it => it)
+  if kept != 457 { panic("the server took {kept} filters") }
+  if unwaived_counts(bo, busy) != List.filled(kept, 1) { panic("a verdict is wrong") }
+
+  // What it reads back has to leave room for the largest scan too.
+  if exec.stop(server, :term, 30s) is not :exited(0) { panic("the server didn't stop cleanly") }
+  server = start()
+  submit(ann, quiet, "large", large)
+  if unwaived_counts(ann, [quiet]) != [129_024] { panic("a verdict is wrong") }
+  if exec.stop(server, :term, 30s) is not :exited(0) { panic("the server didn't stop cleanly") }
+}

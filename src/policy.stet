@@ -16,11 +16,6 @@ pub Policy is Json
 
 pub fn Waiver.call(self) -> Call { Call { token: @token, number: @number } }
 
-// True if `call` reaches a routine in `block`.
-pub fn Policy.blocks(self, table: CallTable, call: Call) -> Bool {
-  routine_of(table, call) is some(routine) and @block.has(routine)
-}
-
 spec fn is_listed(routine: Routine, table: CallTable) -> Bool {
   any _, architecture in table {
     any _, listed in architecture.routines { listed == routine }
@@ -31,7 +26,9 @@ spec fn is_listed(routine: Routine, table: CallTable) -> Bool {
 pub fn Policy.check_against(self, table: CallTable) {
   claim succeeds
     == ((every routine in @block { is_listed(routine, table) })
-      and (every waiver in @waive { @blocks(table, waiver.call()) })
+      and (every waiver in @waive {
+        routine_of(table, waiver.call()) is some(routine) and @block.has(routine)
+      })
       and @waive.all_distinct(waiver => waiver.call()))
 
   unlisted = unlisted_among(@block, table)
@@ -47,7 +44,7 @@ pub fn Policy.check_against(self, table: CallTable) {
       any done in @waive[..index] { done.call() == call }
     }
 
-    if not @blocks(table, waiver.call()) {
+    if not (routine_of(table, waiver.call()) is some(routine) and @block.has(routine)) {
       fail invalid("policy.waive[{index}]", "doesn't reach a routine in block")
     }
 

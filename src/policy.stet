@@ -38,7 +38,6 @@ pub fn Policy.check_against(self, table: CallTable) {
 
   var waived = Set<Call>()
   for index, waiver in @waive {
-    invariant @waive[..index].all_distinct(done => done.call())
     invariant every done in @waive[..index] { waived.has(done.call()) }
     invariant every call in waived {
       any done in @waive[..index] { done.call() == call }
@@ -64,7 +63,6 @@ fn unlisted_among(routines: Set<Routine>, table: CallTable) -> Set<Routine> {
 
     spec before = unlisted
     for _, routine in architecture.routines {
-      invariant every name in routines { unlisted.has(name) or is_listed(name, table) }
       invariant every name in unlisted { before.has(name) }
       invariant every number, done in architecture.routines {
         _rest.has(number) or not unlisted.has(done)

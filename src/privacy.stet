@@ -92,5 +92,8 @@ pub fn hidden_filter_changes_no_reply(
   }
 
   after = outcome_of(state, accounts, caller, asked_team, get)
+
+  // Taking one route at a time makes the proof quicker and steadier.
+  prove identical(before, after) by { cases get }
   proof_only(identical(before, after))
 }

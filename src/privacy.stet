@@ -94,6 +94,12 @@ pub fn hidden_filter_changes_no_reply(
   after = outcome_of(state, accounts, caller, asked_team, get)
 
   // Taking one route at a time makes the proof quicker and steadier.
-  prove identical(before, after) by { cases get }
+  prove if get is :summaries { identical(before, after) }
+  prove if get is :summary(_) { identical(before, after) }
+  prove if get is :source(_) { identical(before, after) }
+  prove if get is :evaluation(_, _) { identical(before, after) }
+  prove if get is :sheet(_, _) { identical(before, after) }
+  prove if get is :violations(_, _) { identical(before, after) }
+  prove if get is :repaired(_, _, _) { identical(before, after) }
   proof_only(identical(before, after))
 }

@@ -1,7 +1,9 @@
 # Notes
 
 ## Open questions
-None.
+- The ticket on renaming allows any name that `PUT` accepts, but its list leaves out some that `PUT`
+  refuses: those where `.` or `..` is set apart by `\` or `;`, such as `..;a` and `a\.`. No route could
+  reach a filter under such a name, so a rename refuses them too. Is that what's wanted?
 
 ## Rules that must always hold
 1. Every gap that we're shown is real: the same routine is denied one way and allowed another. No
@@ -11,10 +13,10 @@ None.
 3. A call gets the action of the first rule that matches it, or else the default.
 4. A token that the table doesn't declare is always denied, whatever the rules say.
 5. The gaps that we download are those of the filter as we last submitted it, never an older one's.
-6. A filter that was accepted gets scanned, despite a crash, and however many filters other teams
-   send, even with the costliest policies.
+6. A filter that was accepted gets scanned, despite a crash or a rename, and however many filters
+   other teams send, even with the costliest policies.
 7. Nobody outside our team can see or change our filters, policies, gaps, violations, members or
-   keys.
+   keys. So only our own members and keys can rename our filters.
 8. No submission takes the total of entries above the server's capacity, or raises it while it's
    above. One that's refused leaves our old filter and its gaps as they were.
 9. When there's a join code, nobody gets an account without it.
@@ -22,6 +24,8 @@ None.
     the filter and policy as we last submitted them. The sheet lists every violation once, and
     nothing else.
 11. A repaired filter passes its policy, and every call but the unwaived violations keeps its action.
+12. A rename never loses, copies or overwrites a filter, and changes only its name. One that's
+    refused changes nothing.
 
 ## Other rules
 - A trap isn't a denial, so it makes no gap. But it does stop a call, so that call is no violation.
@@ -37,6 +41,10 @@ None.
 - The CSV is written for spreadsheets: it begins with a byte-order mark, and a cell that could run as
   a formula gets a leading `'`. The cells in its row are then quoted.
 - Only a filter's latest submission, with its policy and its results, is kept.
+- A filter can be renamed while it's pending. Its scan keeps its turn, and no other is added.
+- A rename is refused first for an outsider (404), then for a bad body (400), then for a filter that
+  doesn't exist (404), and last for a name that's taken (409).
+- The quotas and the capacity never refuse a rename.
 - `"policy": null` gets 400, and so does an empty `?action=`.
 - A waiver's reason is kept as it's written, even if it's only spaces.
 - A repair is measured as it's sent, which is without whitespace. It isn't checked against the

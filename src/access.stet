@@ -67,16 +67,20 @@ pub fn Viewer.submission(self, state: State, name: Str) -> Submission {
   @open(error.found(state.filters.get((@reader.owner, name))))
 }
 
-// Returns the submission that a background scan is for, unless it has been replaced, deleted or
-// already scanned.
-pub fn awaiting_scan(state: State, team: Str, name: Str, scan_id: Str) -> Submission? {
-  claim match state.stored(team, name) {
-    some(latest) if latest.scan_id == scan_id and latest.report is none =>
-      identical(result, some(latest))
-    else => result is none
+// Returns the submission that a background scan is for, with the name that it has now, unless it
+// has been replaced, deleted or already scanned.
+pub fn awaiting_scan(state: State, team: Str, scan_id: Str) -> (Text, Submission)? {
+  claim if result is some((name, waiting)) {
+    identical(state.stored(team, name), some(waiting)) and waiting.awaits(scan_id)
   }
 
-  row = try state.filters.get((team, name))
+  claim every name: Text {
+    if state.stored(team, name) is some(latest) and latest.awaits(scan_id) {
+      result is some((found, _)) and found == name
+    }
+  }
+
+  ((_, name), row) = try state.filters.find(it => it.scan, (team, scan_id))
   submission = try row.read(private_rows.read_as(team))
-  if submission.scan_id == scan_id and submission.report is none { submission } else { none }
+  if submission.report is none { (name, submission) } else { none }
 }

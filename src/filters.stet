@@ -106,9 +106,7 @@ fn replace_filter(
   }
 
   claim if succeeds {
-    any scanner.schedule(_, job) returned _ {
-      job == ScanJob { team, name, scan_id: result.scan_id }
-    }
+    any scanner.schedule(_, job) returned _ { job == ScanJob { team, scan_id: result.scan_id } }
   }
 
   claim state.filters.differs_only_at(old state.filters, (team, name))
@@ -126,7 +124,7 @@ fn replace_filter(
     )
   }
 
-  scanner.schedule(edit tx, ScanJob { team, name, scan_id: submission.scan_id })
+  scanner.schedule(edit tx, ScanJob { team, scan_id: submission.scan_id })
   submission
 }
 

@@ -23,8 +23,13 @@ const max_scans_in_queue = 256
 // A replaced submission's job counts until its turn comes, so this is more than a team's filters.
 const max_waiting_per_team = 500
 
-pub data ScanJob { team: Text, name: Text, scan_id: Text }
-pub ScanJob is Json { is_saved = true }
+// A job finds its filter by the scan's id, since the filter's name can change while it waits.
+pub data ScanJob { team: Text, scan_id: Text }
+
+pub ScanJob is Json {
+  is_saved = true
+  removed = ["name"]
+}
 
 data ScanJobs {}
 
@@ -83,7 +88,7 @@ fn wait_for_worker(job: ScanJob) -> Scanned? {
 }
 
 fn work(job: ScanJob) -> Scanned? {
-  submission = try access.awaiting_scan(database.state(), job.team, job.name, job.scan_id)
+  (_, submission) = try access.awaiting_scan(database.state(), job.team, job.scan_id)
   size = submission.filter.entry_count()
   scanned = slots.run_when_free_by_size(
     "scans",
@@ -100,14 +105,16 @@ fn work(job: ScanJob) -> Scanned? {
 
 fn save(edit state: State, edit _tx: Tx, job: ScanJob, outcome: Scanned?) {
   // The job ends when this succeeds, and by then its filter has a report or has gone.
-  claim if succeeds and state.stored(job.team, job.name) is some(latest) {
-    latest.scan_id != job.scan_id or latest.report is not none
+  claim if succeeds {
+    every name: Text {
+      if state.stored(job.team, name) is some(latest) { not latest.awaits(job.scan_id) }
+    }
   }
 
   // The filter may have been replaced while it was being scanned.
-  waiting = access.awaiting_scan(state, job.team, job.name, job.scan_id) else return
+  (name, waiting) = access.awaiting_scan(state, job.team, job.scan_id) else return
   if outcome is some(scanned) and waiting == Submission { ..scanned.submission, report: none } {
-    state.filters.put((job.team, job.name), Private(job.team, scanned.submission))
+    state.filters.put((job.team, name), Private(job.team, scanned.submission))
   } else {
     // This keeps the job, which is tried again.
     fail error.unavailable("the scan wasn't of the filter that's waiting")

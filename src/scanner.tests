@@ -51,10 +51,7 @@ test "a report that comes after its filter was replaced or deleted is dropped" {
   state.filters.put(("red", "ci"), Private("red", submission("new", "deny")))
 
   before = state.filters.all().to_list()
-  for job in [
-    ScanJob { team: "red", name: "ci", scan_id: "old" },
-    ScanJob { team: "red", name: "gone", scan_id: "new" },
-  ] {
+  for job in [ScanJob { team: "red", scan_id: "old" }, ScanJob { team: "blue", scan_id: "new" }] {
     save(edit state, edit tx, job, Scanned(submission(job.scan_id, "deny")))
   }
 
@@ -64,14 +61,29 @@ test "a report that comes after its filter was replaced or deleted is dropped" {
 test "a job that comes back with no report, or with another filter's, is tried again" {
   var state = State {}, tx = saved_state.fake_tx("", Moment.epoch())
   state.filters.put(("red", "ci"), Private("red", submission("1", "deny")))
-  job = ScanJob { team: "red", name: "ci", scan_id: "1" }
+  job = ScanJob { team: "red", scan_id: "1" }
   for outcome in [none, some(Scanned(submission("1", "allow")))] {
     expect save(edit state, edit tx, job, outcome) fails error.Error { status: 503, .. }
-    expect access.awaiting_scan(state, "red", "ci", "1") == submission("1", "deny")
+    expect access.awaiting_scan(state, "red", "1") == ("ci", submission("1", "deny"))
   }
 
   save(edit state, edit tx, job, Scanned(submission("1", "deny")))
-  expect access.awaiting_scan(state, "red", "ci", "1") is none
+  expect access.awaiting_scan(state, "red", "1") is none
+}
+
+test "a report is saved under the name that its filter has by then" {
+  var state = State {}, tx = saved_state.fake_tx("", Moment.epoch())
+  (moved, newcomer) = (submission("1", "deny"), submission("2", "deny"))
+  state.filters.put(("red", "plugins"), Private("red", moved))
+  state.filters.put(("red", "ci"), Private("red", newcomer))
+
+  // This is how earlier releases saved a job.
+  job = json.decode<ScanJob>(`{"team":"red","name":"ci","scan_id":"1"}`)
+  save(edit state, edit tx, job, Scanned(moved))
+  expect state.filters.all().to_list() == [
+    (("red", "ci"), Private("red", newcomer)),
+    (("red", "plugins"), Private("red", Scanned(moved).submission)),
+  ]
 }
 
 test "whatever fails, a filter that was accepted gets scanned" {
@@ -94,16 +106,14 @@ test "whatever fails, a filter that was accepted gets scanned" {
 
 test "a team can have 500 scans waiting, and that doesn't hold back another team's" {
   var tx = saved_state.fake_tx("ann", Moment.epoch())
-  for i in 0..500 {
-    schedule(edit tx, ScanJob { team: "red", name: "ci", scan_id: "{i}" })
-  }
+  for i in 0..500 { schedule(edit tx, ScanJob { team: "red", scan_id: "{i}" }) }
 
-  expect schedule(edit tx, ScanJob { team: "red", name: "ci", scan_id: "500" }) fails error.Error {
+  expect schedule(edit tx, ScanJob { team: "red", scan_id: "500" }) fails error.Error {
     status: 429,
     ..,
   }
 
-  schedule(edit tx, ScanJob { team: "blue", name: "ci", scan_id: "501" })
+  schedule(edit tx, ScanJob { team: "blue", scan_id: "501" })
 }
 
 fn work_slowly(_job: ScanJob) -> Scanned? {
@@ -117,11 +127,7 @@ test "a free worker takes a newcomer's scan ahead of another team's backlog"
   finished = tasks.cancel_when(
     () => tasks.map_index(11, i => {
       _ = tasks.sleep(10ms * i)
-      _ = wait_for_worker(ScanJob {
-        team: if i < 10 { "red" } else { "blue" },
-        name: "ci",
-        scan_id: "{i}",
-      })
+      _ = wait_for_worker(ScanJob { team: if i < 10 { "red" } else { "blue" }, scan_id: "{i}" })
 
       Clock.monotonic() - began
     }),

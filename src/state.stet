@@ -35,6 +35,10 @@ pub spec fn Submission.has_true_report(self) -> Bool {
   if @report is some(report) and scan.scan(@filter) returns found { report.value == found }
 }
 
+pub spec fn Submission.awaits(self, scan_id: Str) -> Bool {
+  @scan_id == scan_id and @report is none
+}
+
 pub data ByMember { member: store.Index<Text> }
 
 pub ByMember is store.Indexes<(Text, Text), Private<Membership>> {
@@ -43,16 +47,22 @@ pub ByMember is store.Indexes<(Text, Text), Private<Membership>> {
 
 pub type Memberships = store.Table<(Text, Text), Private<Membership>, store.InMemory, ByMember>
 
-// Every filter adds its entries under the key "", so the store keeps their total.
-pub data FilterSizes { entries: store.Index<Text> }
+pub data FilterIndexes {
+  // Every filter adds its entries under the key "", so the store keeps their total.
+  entries: store.Index<Text>,
 
-pub FilterSizes is store.Indexes<(Text, Text), Private<Submission>> {
-  fn add_keys(edit self, _key: (Text, Text), row: Private<Submission>) {
+  // The key is the team's id and the scan's. It's unique, so no submission is stored twice.
+  scan: store.Index<(Text, Text)>,
+}
+
+pub FilterIndexes is store.Indexes<(Text, Text), Private<Submission>> {
+  fn add_keys(edit self, key: (Text, Text), row: Private<Submission>) {
     @entries.add_amount("", row.read_for_index(@entries).filter.entry_count())
+    @scan.add_unique((key.0, row.read_for_index(@scan).scan_id))
   }
 }
 
-pub type Filters = store.Table<(Text, Text), Private<Submission>, store.InMemory, FilterSizes>
+pub type Filters = store.Table<(Text, Text), Private<Submission>, store.InMemory, FilterIndexes>
 
 // Each `Private` row is owned by its team, and can only be read through access.stet.
 pub type State {

@@ -91,9 +91,9 @@ fn add_invitations(edit state: State, count: Int) {
   }
 }
 
-fn submission() -> Submission {
+fn submission(scan_id: Str = "1") -> Submission {
   Submission {
-    scan_id: "1",
+    scan_id,
     submitted_at: Moment.epoch(),
     filter: Frozen.of(sample_filter("allow", [])),
   }
@@ -101,7 +101,7 @@ fn submission() -> Submission {
 
 fn add_filters(edit state: State, count: Int) {
   for i in 0..count {
-    state.filters.put(("red", "{i}"), Private("red", submission()))
+    state.filters.put(("red", "{i}"), Private("red", submission("{i}")))
   }
 }
 
@@ -148,7 +148,7 @@ fn is_within_quota(last: Filter) -> Bool {
   is_allowed(
     "ann",
     state => for i, filter in List.filled(49, large) + [smaller, Frozen.of(last)] {
-      state.filters.put(("red", "{i}"), Private("red", Submission { ..submission(), filter }))
+      state.filters.put(("red", "{i}"), Private("red", Submission { ..submission("{i}"), filter }))
     },
   )
 }

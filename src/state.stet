@@ -211,13 +211,17 @@ pub State is saved_state.Stored {
 
     own_filters = filters.all_changes(before.filters, ((team, _), old_row, new_row) => {
       reader = private_rows.read_as(team)
+      by_team = before.has_member(team, tx.user_id) or is_by_key(tx.members, tx.user_id, team)
       match (old_row?.read(reader), new_row?.read(reader)) {
         // Only a scan saves a report, and it changes nothing else. So a filter that's replaced
         // can't keep its old gaps.
         (some(was), some(now)) if now.report is not none => tx.user_id == ""
           and was == Submission { ..now, report: none }
-        (_, now) => now?.report is none
-          and (before.has_member(team, tx.user_id) or is_by_key(tx.members, tx.user_id, team))
+
+        // A rename takes the report to a name that was free.
+        (none, some(now)) if now.report is not none =>
+          by_team and has_left_its_name(before, after, reader, now)
+        (_, now) => by_team and now?.report is none
       }
     })
 
@@ -282,6 +286,13 @@ fn may_manage(before: State, after: State, tx: Tx, team: Str) -> Bool {
   } else {
     after.has_member(team, tx.user_id)
   }
+}
+
+// True if the team had this very submission, under a name that's now free.
+fn has_left_its_name(before: State, after: State, team: Reader, submission: Submission) -> Bool {
+  before.filters.find(it => it.scan, (team.owner, submission.scan_id)) is some((key, row))
+    and row.read(team) == submission
+    and not after.filters.has(key)
 }
 
 fn uses_invitation(before: State, after: State, team: Str) -> Bool {

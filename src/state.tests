@@ -142,6 +142,44 @@ test "only a scan saves a report, and a filter that's replaced loses it" {
   )
 }
 
+fn with_report(pending: Submission) -> Submission {
+  Submission { ..pending, report: Frozen.of(scan.scan(pending.filter)) }
+}
+
+// Ann is in the team "blue" too. Red's filter "a" is scanned, and its "b" is pending.
+fn may_move(user_id: Str, to: (Text, Text), now: Submission, keeps_old: Bool = false) -> Bool {
+  is_allowed_after(
+    state => {
+      add_team(edit state, "blue", "ann")
+      state.filters.put(("red", "a"), Private("red", with_report(submission("1"))))
+      state.filters.put(("red", "b"), Private("red", submission("2")))
+    },
+    user_id,
+    state => {
+      if not keeps_old { state.filters.remove(("red", "a")) }
+      state.filters.put(to, Private(to.0, now))
+    },
+  )
+}
+
+test "only a team can move a scanned filter, unchanged, to a free name of its own" {
+  done = with_report(submission("1"))
+  expect may_move("ann", ("red", "z"), done)
+  expect not may_move(each("bo", "", "key:1"), ("red", "z"), done)
+  expect not may_move("ann", ("red", "b"), done) and not may_move("ann", ("blue", "z"), done)
+  expect not may_move("ann", ("red", "z"), done, keeps_old: true)
+
+  other = with_report(Submission { ..done, filter: Frozen.of(sample_filter("deny", [])) })
+  for changed in [
+    Submission { ..done, scan_id: "3" },
+    Submission { ..done, submitted_at: done.submitted_at + 1s },
+    Submission { ..done, filter: other.filter },
+    Submission { ..done, report: other.report },
+  ] {
+    expect not may_move("ann", ("red", "z"), changed)
+  }
+}
+
 // Returns whether a team that has 999,998 entries may add `last`.
 fn is_within_quota(last: Filter) -> Bool {
   (large, smaller) = (Frozen.of(filter_of_reads(10, 2000)), Frozen.of(filter_of_reads(11, 1818)))

@@ -21,6 +21,7 @@ import ./invitations
 import ./join_code { JoinCode }
 import ./keys
 import ./privacy
+import ./renaming
 import ./scanner
 import ./state { database }
 import ./teams
@@ -49,6 +50,7 @@ fn add_routes(edit router: http.Router<Text>) {
     filters.add_routes(edit group)
     gaps.add_routes(edit group)
     violations.add_routes(edit group)
+    renaming.add_routes(edit group)
   })
 
   scanner.add_background_work(edit router)

@@ -1,4 +1,5 @@
 // Tests that find every route by themselves, including any that's added later.
+import json
 import server/access_test { Customer }
 import server/request_search
 import server/scenarios
@@ -20,6 +21,10 @@ fn set_up_customer(name: Str) -> Customer {
   filter = with_policy(filter_json("allow", rules), ["execve"], waivers)
   _ = founder.put("{team}/filters/{name}-sandbox", filter)
   _ = scenes.scanned(founder, "{team}/filters/{name}-sandbox")
+
+  // The tests need a rename that they can repeat, so this one leaves the name as it is.
+  same_name = json.object().put("name", "{name}-sandbox").finish()
+  _ = founder.post("{team}/filters/{name}-sandbox/rename", same_name)
   Customer {
     people: [founder, key.client],
     refused: [(key.client, "/* except /teams/:team/filters/* /join /login /healthz")],

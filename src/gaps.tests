@@ -3,7 +3,7 @@ import json
 import server/scenarios { Reply, kill, set_disk_fault, start, wait }
 import ./main
 import ./samples { filter_json, rule_json }
-import ./scenes { cells, create_team, rows, scanned, sign_up }
+import ./scenes { cells, create_team, post_rename, rows, scanned, sign_up }
 
 with scenarios
 
@@ -102,9 +102,10 @@ test "a routine's name can't run as a formula, and a filter's can't break out of
   })
 }
 
-// Two teams use the same name, and one of them has a second filter.
-type Slot = red_ci | red_nightly | blue_ci
-type Step = submit(Slot) | delete(Slot) | pause | crash
+// Two teams use the same two names.
+type Slot = red_ci | red_nightly | blue_ci | blue_nightly
+type Name = ci | nightly
+type Step = submit(Slot) | delete(Slot) | rename(Slot, Name) | pause | crash
 type Steps = List<Step> where it.size <= 10
 
 // Each submission has one gap, in a routine that's named after its step.
@@ -118,8 +119,13 @@ test "a download is always of the latest submission, and there's one in the end"
   scenarios.run(main.main, () => {
     ann = sign_up("ann").client
     (red, blue) = (create_team(ann), create_team(ann))
-    paths = ["{red}/filters/ci", "{red}/filters/nightly", "{blue}/filters/ci"]
-    var latest: [Text?; 3] = [none, none, none]
+    paths = [
+      "{red}/filters/ci",
+      "{red}/filters/nightly",
+      "{blue}/filters/ci",
+      "{blue}/filters/nightly",
+    ]
+    var latest: [Text?; 4] = [none, none, none, none]
 
     set_disk_fault(:slow(200ms))  // Later steps then often find a scan still pending.
     for at, step in steps {
@@ -132,6 +138,18 @@ test "a download is always of the latest submission, and there's one in the end"
           expect ann.delete(paths[Int(slot)]).status()
             == if latest[Int(slot)] is none { 404 } else { 204 }
           latest[Int(slot)] = none
+        }
+        :rename(slot, name) => {
+          (from, to) = (Int(slot), Int(slot) / 2 * 2 + Int(name))
+          status = post_rename(ann, paths[from], name.name).status()
+          if latest[from] is none {
+            expect status == 404
+          } else if to != from and latest[to] is not none {
+            expect status == 409
+          } else {
+            expect status == 200
+            latest.swap(from, to)
+          }
         }
         :pause => wait(2s)
         :crash => {

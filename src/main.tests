@@ -1,5 +1,4 @@
 // Tests that find every route by themselves, including any that's added later.
-import json
 import server/access_test { Customer }
 import server/request_search
 import server/scenarios
@@ -23,8 +22,7 @@ fn set_up_customer(name: Str) -> Customer {
   _ = scenes.scanned(founder, "{team}/filters/{name}-sandbox")
 
   // The tests need a rename that they can repeat, so this one leaves the name as it is.
-  same_name = json.object().put("name", "{name}-sandbox").finish()
-  _ = founder.post("{team}/filters/{name}-sandbox/rename", same_name)
+  _ = scenes.post_rename(founder, "{team}/filters/{name}-sandbox", "{name}-sandbox")
   Customer {
     people: [founder, key.client],
     refused: [(key.client, "/* except /teams/:team/filters/* /join /login /healthz")],

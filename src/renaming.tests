@@ -1,7 +1,10 @@
-import server/scenarios { Reply, TestClient, anonymous, kill, start, stored_rows }
+import tasks
+import server/scenarios {
+  Reply, TestClient, anonymous, kill, set_disk_fault, start, stored_rows, wait,
+}
 import ./main
 import ./samples { example_json, waiver_json, with_policy }
-import ./scenes { create_key, create_team, outcome, put_and_scan, scanned, sign_up }
+import ./scenes { create_key, create_team, outcome, post_rename, put_and_scan, scanned, sign_up }
 
 with scenarios
 
@@ -12,10 +15,6 @@ const routes: List<Text> = [
 
 fn example_with_policy() -> Text {
   with_policy(example_json(), ["execve"], [waiver_json("i386", 11, "old loader")])
-}
-
-fn post_rename(client: TestClient, path: Str, new_name: Str) -> Reply {
-  client.post("{path}/rename", json.object().put("name", new_name).finish())
 }
 
 fn names(client: TestClient, filters: Str) -> List<Text> {
@@ -189,5 +188,79 @@ test "only the team's own members and keys can rename its filters" {
     expect stored_rows("filters") == before
     expect post_rename(create_key(ann, team).client, "{filters}/a", "z").status() == 200
     expect names(ann, filters) == ["b", "z"]
+  })
+}
+
+test "a filter that's renamed while it's pending gets its own scan, even after a crash" {
+  scenarios.run(main.main, () => {
+    ann = sign_up("ann").client
+    filters = "{create_team(ann)}/filters"
+
+    // Each step is sent while the one before it is being saved, so they're all ahead of the report.
+    set_disk_fault(:slow(2s))
+    replies = tasks.map_index(3, i => {
+      _ = tasks.sleep(100ms * i)
+      match i {
+        0 => ann.put("{filters}/old", example_with_policy())
+        1 => post_rename(ann, "{filters}/old", "new")
+        else => ann.put("{filters}/old", example_json("trap"))
+      }
+    })
+
+    expect replies[1].status() == 200 and replies[1].text_at("status") == "pending"
+    set_disk_fault(:ok)
+    if each(false, true) {
+      kill()
+      start([])
+    }
+
+    (renamed, newcomer) = (scanned(ann, "{filters}/new"), scanned(ann, "{filters}/old"))
+    expect renamed.text_at("scan") == replies[0].text_at("scan")
+    expect outcome(renamed) == (2, "fail", 1, 1, "[]")
+    expect newcomer.text_at("scan") == replies[2].text_at("scan")
+    expect newcomer.int_at("result.gaps") == 0 and not newcomer.contains("verdict")
+  })
+}
+
+test "when renames race for one name or one filter, only one of them wins" {
+  scenarios.run(main.main, () => {
+    ann = sign_up("ann").client
+    filters = "{create_team(ann)}/filters"
+    scans = ["a", "b"].map(name => ann.put("{filters}/{name}", example_json()).text_at("scan"))
+    moves = [("a", "y"), ("b", "y"), ("a", "z")]
+    statuses = simulate(only: [], () => {
+      tasks.map(moves, ((from, to)) => post_rename(ann, "{filters}/{from}", to).status())
+    })
+
+    // These are the names that `a` and `b` end up with, in each order of the three.
+    ends = match statuses {
+      [200, 409, 404] => ["y", "b"]
+      [409, 200, 200] | [404, 200, 200] => ["z", "y"]
+      else => panic("no order gives {statuses}")
+    }
+
+    expect names(ann, filters).size == 2
+    expect ends.map(name => scanned(ann, "{filters}/{name}").text_at("scan")) == scans
+  })
+}
+
+test "whatever fails during a rename, the filter has just one name, and gets scanned" {
+  scenarios.run(main.main, () => {
+    ann = sign_up("ann").client
+    filters = "{create_team(ann)}/filters"
+    (sent, renamed) = simulate(() => {
+      sent = ann.put("{filters}/old", example_json())
+      renamed = post_rename(ann, "{filters}/old", "new")
+      wait(1s)
+      (sent, renamed)
+    })
+
+    listed = names(ann, filters)
+    expect listed.size == 1 or (listed.is_empty() and sent.end is not :status(202))
+    if renamed.end is :status(200) { expect listed == ["new"] }
+    if renamed.end is :status(400..=499) { expect not listed.has("new") }
+    for name in listed {
+      expect scanned(ann, "{filters}/{name}").int_at("result.gaps") == 2
+    }
   })
 }

@@ -39,6 +39,10 @@ pub fn put_and_scan(client: TestClient, path: Str, filter: Str) -> Reply {
   scanned(client, path)
 }
 
+pub fn post_rename(client: TestClient, path: Str, new_name: Str) -> Reply {
+  client.post("{path}/rename", json.object().put("name", new_name).finish())
+}
+
 // Returns a summary's number of gaps, and then its policy's result.
 pub fn outcome(summary: Reply) -> (Int, Text, Int, Int, Text) {
   (

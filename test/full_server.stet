@@ -97,6 +97,14 @@ fn flood_all_at_once() {
   )
   if replaced.has(false) { panic("a replacement was refused") }
   if gap_counts(bo, busy) != List.filled(61, 16_400) { panic("a report is wrong") }
+
+  tasks.each_index(kept.size, max_tasks: uploaders, at => {
+    (team, name) = (busy[kept[at] % 4], "{kept[at]}")
+    steps.rename(bo, team, name, "renamed-{name}")
+    steps.rename(bo, team, "renamed-{name}", name)
+  })
+
+  if gap_counts(bo, busy) != List.filled(61, 16_400) { panic("a rename lost a report") }
   run_a_build(ann, quiet)
 
   // What it reads back has to leave room for the largest scans too.

@@ -65,10 +65,12 @@ fn main() {
   submit(api, quiet, "small", smallest_filter)
   wait_for_scans(api, quiet)
   if steps.count_pending(api, busy) == 0 { panic("one team waited for all of another's scans") }
+  for i in 0..backlog { steps.rename(api, busy, "{i}", "renamed-{i}") }
 
   _ = exec.stop(server, :kill, 0s)
   server = steps.start()
   wait_for_scans(api, busy)
+  steps.rename(api, busy, "renamed-0", "0")
 
   gaps = token_count * routines_per_token * 2 - 2
   expected = ScanResult {

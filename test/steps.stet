@@ -38,7 +38,7 @@ data Team is Json { id: Text }
 pub data Counts { allowed: Int, denied: Int }
 pub data PolicyResult { verdict: Text, unwaived: Int, waived: Int }
 pub data ScanResult { gaps: Int, calls: Counts, policy: PolicyResult? = none }
-pub data Summary { result: ScanResult? }
+pub data Summary is Json { result: ScanResult? }
 data Summaries is Json { filters: List<Summary> }
 
 pub fn start(variables: List<exec.EnvVar> = []) -> exec.Child {
@@ -89,6 +89,11 @@ pub fn submit_if_room(api: web.Client, team: Str, name: Str, filter: Str) -> Boo
   code = reply.parse_json<Refusal>().error
   if reply.status != 507 or code != "server_full" { panic("a filter got {reply.status} {code}") }
   false
+}
+
+pub fn rename(api: web.Client, team: Str, name: Str, new_name: Str) {
+  body = json.object().put("name", new_name).finish()
+  _ = api.post_json<Summary>("/teams/{team}/filters/{name}/rename", body)
 }
 
 pub fn summaries(api: web.Client, team: Str) -> List<Summary> {

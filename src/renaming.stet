@@ -2,11 +2,10 @@
 import error
 import json { Json }
 import server/http { Request, Response, SignedIn }
-import server/saved_state { Tx }
 import server/verbs { Verbs }
 import ./access
 import ./filters
-import ./state { database, FilterName, State, is_by_key }
+import ./state { database, FilterName, State }
 
 pub fn add_routes(edit router: http.Router<Text>) {
   router.write("POST /teams/:team/filters/:name/rename", rename)
@@ -37,15 +36,14 @@ fn rename(
     // An outsider gets 404, whatever is in the body.
     access.permit_filter_change(state, tx, team)
     new_name = sent.read().name
-    move_filter(edit state, tx, team, name, new_name)
+    move_filter(edit state, team, name, new_name)
     http.json_of(200, filters.summary(state, tx.members, caller, team, new_name))
   })
 }
 
-fn move_filter(edit state: State, tx: Tx, team: Str, name: Str, new_name: Str) {
+fn move_filter(edit state: State, team: Str, name: Str, new_name: Str) {
   claim succeeds
-    == ((old state.has_member(team, tx.user_id) or is_by_key(tx.members, tx.user_id, team))
-      and old state.filters.has((team, name))
+    == (old state.filters.has((team, name))
       and (new_name == name or not old state.filters.has((team, new_name))))
 
   claim if fails or new_name == name { identical(state, old state) }
@@ -54,15 +52,15 @@ fn move_filter(edit state: State, tx: Tx, team: Str, name: Str, new_name: Str) {
       and (new_name == name or state.filters.row((team, name)) is none)
   }
 
-  // No filter is lost, copied or overwritten, and no other is touched.
-  claim state.filters.size() == old state.filters.size()
   claim every key: (Text, Text) {
-    if key != (team, name) and (old state).filters.row(key) is some(other) {
-      identical(state.filters.row(key), some(other))
+    if key != (team, name) and key != (team, new_name) {
+      identical(state.filters.row(key), (old state).filters.row(key))
     }
   }
 
-  access.permit_filter_change(state, tx, team)
+  // No filter is lost, copied or overwritten.
+  claim state.filters.size() == old state.filters.size()
+
   row = error.found(state.filters.get((team, name)))
   if new_name == name { return }
   if state.filters.has((team, new_name)) {

@@ -290,9 +290,30 @@ fn may_manage(before: State, after: State, tx: Tx, team: Str) -> Bool {
 
 // True if the team had this very submission, under a name that's now free.
 fn has_left_its_name(before: State, after: State, team: Reader, submission: Submission) -> Bool {
-  before.filters.find(it => it.scan, (team.owner, submission.scan_id)) is some((key, row))
-    and row.read(team) == submission
-    and not after.filters.has(key)
+  claim every name: Text {
+    if identical(before.stored(team.owner, name), some(submission))
+        and after.filters.row((team.owner, name)) is none {
+      result
+    }
+  }
+
+  found = before.filters.find(it => it.scan, (team.owner, submission.scan_id))
+  prove every name: Text {
+    if identical(before.stored(team.owner, name), some(submission)) {
+      before.filters
+        .rows_with(it => it.scan, (team.owner, submission.scan_id))
+        .has((team.owner, name))
+    }
+  }
+
+  prove every name: Text {
+    if identical(before.stored(team.owner, name), some(submission)) {
+      found is some((key, _)) and key == (team.owner, name)
+    }
+  }
+
+  (key, row) = found else return false
+  row.read(team) == submission and not after.filters.has(key)
 }
 
 fn uses_invitation(before: State, after: State, team: Str) -> Bool {

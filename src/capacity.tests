@@ -2,7 +2,7 @@ import tasks
 import server/scenarios { Reply, TestClient, kill, start, stored_rows, wait }
 import ./main
 import ./samples { filter_json, rule_json, short_table, waiver_json, with_policy }
-import ./scenes { create_team, scanned, sign_up }
+import ./scenes { create_team, post_rename, scanned, sign_up }
 
 with scenarios
 
@@ -64,6 +64,35 @@ test "a full server takes replacements, and a refusal changes nothing" {
   })
 }
 
+test "at its limit on filters, a server takes replacements and renames, but no new filter" {
+  scenarios.run(main.main, settings: ["MAX_FILTERS=2"], () => {
+    (ann, bo) = (sign_up("ann").client, sign_up("bo").client)
+    (anns, bos) = ("{create_team(ann)}/filters", "{create_team(bo)}/filters")
+    expect gaps_of(ann, "{anns}/a", five()) == 2 and gaps_of(bo, "{bos}/b", five()) == 2
+    before = stored_rows()
+    expect is_full(bo.put("{bos}/c", five())) and bo.get("{bos}/c").status() == 404
+    expect stored_rows() == before
+
+    // Other refusals come first.
+    expect scenarios.anonymous().put("{bos}/c", five()).status() == 401
+    expect bo.put("{anns}/c", five()).status() == 404
+    expect bo.put("{bos}/c", samples.example_json("kill")).status() == 400
+
+    expect gaps_of(ann, "{anns}/a", six()) == 1
+      and post_rename(ann, "{anns}/a", "z").status() == 200
+    expect bo.delete("{bos}/b").status() == 204 and gaps_of(bo, "{bos}/c", five()) == 2
+
+    // It's now above its limit.
+    kept = (all_about(ann, "{anns}/z"), all_about(bo, "{bos}/c"))
+    start(["MAX_FILTERS=1"])
+    expect (all_about(ann, "{anns}/z"), all_about(bo, "{bos}/c")) == kept
+    expect post_rename(bo, "{bos}/c", "d").status() == 200
+    expect gaps_of(ann, "{anns}/z", five()) == 2 and is_full(ann.put("{anns}/y", five()))
+    expect bo.delete("/me").status() == 204 and is_full(ann.put("{anns}/y", five()))
+    expect ann.delete("{anns}/z").status() == 204 and gaps_of(ann, "{anns}/y", five()) == 2
+  })
+}
+
 test "each of a policy's names and waivers is an entry" {
   scenarios.run(main.main, settings: ["MAX_ENTRIES=6"], () => {
     ann = sign_up("ann").client
@@ -106,15 +135,16 @@ test "once an account's deletion is answered, its own teams' entries are free" {
   })
 }
 
-test "a bad MAX_ENTRIES stops the server before it opens its data" {
+test "a bad MAX_ENTRIES or MAX_FILTERS stops the server before it opens its data" {
+  setting = each("MAX_ENTRIES", "MAX_FILTERS")
   scenarios.run(main.main, autostart: false, () => {
     for value in ["0", "-1", "ten", "1.5", "1e3", "10k", ""] {
-      ended = scenarios.run_command("MAX_ENTRIES={value}")
-      expect ended.exit_code == 2 and ended.stderr.contains("MAX_ENTRIES")
+      ended = scenarios.run_command("{setting}={value}")
+      expect ended.exit_code == 2 and ended.stderr.contains(setting)
     }
 
     expect scenarios.count_files_containing("") == 0
-    start(["MAX_ENTRIES=1"])
+    start(["{setting}=1"])
     expect scenarios.count_files_containing("") > 0
   })
 }

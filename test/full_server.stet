@@ -3,23 +3,11 @@ import exec
 import json
 import tasks
 import web
-import ./steps { submit, submit_if_room, wait_for_scans }
+import ./steps { gap_counts, run_a_build, stop, submit_if_room }
 
 // Enough to fill the memory for bodies twice over, but few enough that none waits 30 s for its turn
 // on a slow machine.
 const uploaders = 64
-
-// The example in README.md.
-const small_filter = `
-  {
-    "default": "allow",
-    "rules": [{"token": "x86_64", "from": 59, "to": 59, "action": "deny"}],
-    "table": {
-      "x86_64": {"alternate_abi": true, "routines": [[0, "read"], [59, "execve"]]},
-      "i386": {"alternate_abi": false, "routines": [[3, "read"], [11, "execve"]]}
-    }
-  }
-  `
 
 // It has 16,416 entries and 16,400 gaps. Each routine has a long name of its own, which the report
 // keeps too, and each list is just too long for a power of two, so it has the most spare room.
@@ -39,23 +27,6 @@ fn start(folder: Literal) -> exec.Child {
     exec.EnvVar { name: "STET_MEMORY", value: "600M" },
     exec.EnvVar { name: "DATA", value: "{folder}" },
   ])
-}
-
-fn stop(take server: exec.Child) {
-  if exec.stop(server, :term, 30s) is not :exited(0) { panic("the server didn't stop cleanly") }
-}
-
-// Waits for the teams' scans, and returns each filter's number of gaps.
-fn gap_counts(api: web.Client, teams: [Text]) -> List<Int> {
-  teams.flat_map(team => {
-    wait_for_scans(api, team)
-    steps.summaries(api, team).filter_map(summary => summary.result?.gaps)
-  })
-}
-
-fn run_a_build(api: web.Client, team: Text) {
-  submit(api, team, "ci", small_filter)
-  if gap_counts(api, [team]) != [2] { panic("the small filter's report is wrong") }
 }
 
 fn flood_one_at_a_time() {

@@ -8,6 +8,28 @@ import web
 pub const smallest_filter =
   `{"default":"deny","rules":[],"table":{"a":{"alternate_abi":true,"routines":[]}}}`
 
+// The example in README.md.
+pub const small_filter = `
+  {
+    "default": "allow",
+    "rules": [{"token": "x86_64", "from": 59, "to": 59, "action": "deny"}],
+    "table": {
+      "x86_64": {"alternate_abi": true, "routines": [[0, "read"], [59, "execve"]]},
+      "i386": {"alternate_abi": false, "routines": [[3, "read"], [11, "execve"]]}
+    }
+  }
+  `
+
+// It's 1.9 MB long, with 65,537 entries and 129,024 gaps. A sheet doubles each quote in its tokens,
+// so its gaps.csv is 42 MB.
+pub fn wide_filter() -> Text {
+  tokens = List.filled_by(32, i => json.quote(`"`.repeat(62) + i.zero_pad(2)))
+  routines = List.filled_by(2048, i => "[{i},\"{"r".repeat(20)}\"]").join(",")
+  table = tokens.map(token => "{token}:\{\"alternate_abi\":true,\"routines\":[{routines}]}")
+  rule = "\{\"token\":{tokens[0]},\"from\":0,\"to\":2047,\"action\":\"deny\"}"
+  "\{\"default\":\"allow\",\"rules\":[{rule}],\"table\":\{{table.join(",")}}}"
+}
+
 // It's 0.7 MB long and has 131,071 gaps, each of which names two tokens of 64 bytes.
 pub fn filter_of_gaps() -> Text {
   tokens = List.filled_by(32, i => json.quote("{i}".pad_start(64, 't')))
@@ -55,11 +77,19 @@ pub fn start(variables: List<exec.EnvVar> = []) -> exec.Child {
   server
 }
 
-pub fn sign_up(name: Str) -> web.Client {
+pub fn stop(take server: exec.Child) {
+  if exec.stop(server, :term, 30s) is not :exited(0) { panic("the server didn't stop cleanly") }
+}
+
+pub fn sign_up(name: Str) -> web.Client { enter("/join", name) }
+
+pub fn log_in(name: Str) -> web.Client { enter("/login", name) }
+
+fn enter(path: Url, name: Str) -> web.Client {
   url = settings.url("URL") else panic("URL isn't set")
   var api = web.Client { site: web.site(url) }
   body = json.object().put("name", name).put("password", "a long password").finish()
-  api.auth = web.bearer_from_secret(api.post_json<Joined>("/join", body).token, url)
+  api.auth = web.bearer_from_secret(api.post_json<Joined>(path, body).token, url)
   api
 }
 
@@ -111,4 +141,18 @@ pub fn wait_for_scans(api: web.Client, team: Str) {
   }
 
   panic("the scans didn't finish")
+}
+
+// Waits for the teams' scans, and returns each filter's number of gaps.
+pub fn gap_counts(api: web.Client, teams: [Text]) -> List<Int> {
+  teams.flat_map(team => {
+    wait_for_scans(api, team)
+    summaries(api, team).filter_map(summary => summary.result?.gaps)
+  })
+}
+
+// The team has to have no other filter.
+pub fn run_a_build(api: web.Client, team: Text) {
+  submit(api, team, "ci", small_filter)
+  if gap_counts(api, [team]) != [2] { panic("the small filter's report is wrong") }
 }

@@ -3,25 +3,31 @@ import runtime
 import settings
 import system
 
-// The most entries that all teams' filters may have together.
-pub data Capacity { max_entries: Int }
+// The most filters that all teams may have together, and the most entries in those.
+pub data Capacity { max_filters: Int, max_entries: Int }
 
 // About what an entry takes in the costliest filters, with their reports.
 const bytes_per_entry = 312
+
+// About the most that a filter takes apart from its entries, which is for 32 long tokens.
+const bytes_per_filter = 8 << 10
 
 // For the scans and uploads that are under way, and the quarter of the limit that the store leaves
 // free.
 const working_memory = 300 << 20
 
 pub fn from_settings() -> Capacity {
-  // `settings.int` would take an empty value for one that isn't set.
-  max_entries = match Env.get("MAX_ENTRIES") {
-    none => default_max_entries(memory_limit())
-    some(text) if text.to_int() is some(chosen) and chosen >= 1 => chosen
-    some(_) => fail settings.invalid("MAX_ENTRIES", "has to be a whole number from 1 up")
+  Capacity {
+    max_filters: limit_setting("MAX_FILTERS") else default_max_filters(memory_limit()),
+    max_entries: limit_setting("MAX_ENTRIES") else default_max_entries(memory_limit()),
   }
+}
 
-  Capacity { max_entries }
+// `settings.int` would take an empty value for one that isn't set.
+fn limit_setting(name: Literal) -> Int? {
+  text = try Env.get(name)
+  if text.to_int() is some(chosen) and chosen >= 1 { return chosen }
+  fail settings.invalid(name, "has to be a whole number from 1 up")
 }
 
 fn memory_limit() -> Size { Size(runtime.read(:memory_limit) else system.no_limit) }
@@ -36,6 +42,16 @@ fn default_max_entries(limit: Size) -> Int {
 
   (limit - working_memory).clamp(limit / 16, limit / 2) / bytes_per_entry
 }
+
+// This is small enough to come out of `working_memory`.
+fn default_max_filters(limit: Size) -> Int {
+  claim result * bytes_per_filter <= limit / 32
+  claim if limit >= 600 << 20 { result >= 2000 }
+
+  limit / 32 / bytes_per_filter
+}
+
+pub fn max_filters() -> Int { settings.Given<Capacity>.get().max_filters }
 
 pub fn max_entries() -> Int { settings.Given<Capacity>.get().max_entries }
 

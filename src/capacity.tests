@@ -152,16 +152,23 @@ test "a bad MAX_ENTRIES or MAX_FILTERS stops the server before it opens its data
 expect [128, 400, 600, 2048].map(size => default_max_entries(size << 20))
   == [26_886, 336_082, 1_008_246, 3_441_480]
 
+expect [128, 400, 600, 2048].map(size => default_max_filters(size << 20)) == [512, 1600, 2400, 8192]
+
 type Person = ann | bo
 type Name = a | b
 type Count = Int where 0 <= it <= 3
-type Limit = Int where 1 <= it <= 12
+type EntryLimit = Int where 1 <= it <= 12
+type FilterLimit = Int where 1 <= it <= 4
+
+data Limits { entries: EntryLimit, filters: FilterLimit }
+
+fn Limits.as_settings(self) -> List<Text> { ["MAX_ENTRIES={@entries}", "MAX_FILTERS={@filters}"] }
 
 type Step =
   | put(by: Person, name: Name, rules: Count, routines: Count)
   | delete(by: Person, name: Name)
   | replace_team(by: Person)
-  | restart(Limit)
+  | restart(Limits)
 
 type Steps = List<Step> where it.size <= 16
 
@@ -173,15 +180,15 @@ fn filter_with(rules: Count, routines: Count) -> Text {
   filter_json("allow", List.filled(rules, rule_json("a", 0, 0, "deny")), table)
 }
 
-test "a filter is refused just when it would raise the total above the capacity" (
-  first_limit: Limit,
+test "a filter is refused just when it would raise the entries or the filters above their limit" (
+  first_limits: Limits,
   steps: Steps,
 ) {
   set_time_limit(5m)
-  scenarios.run(main.main, settings: ["MAX_ENTRIES={first_limit}"], () => {
+  scenarios.run(main.main, settings: first_limits.as_settings(), () => {
     people = Person.all.map(person => sign_up(person.name))
     var teams = people.map(person => create_team(person.client))
-    var limit = first_limit, model = Map<(Person, Name), ModelFilter>()
+    var limits = first_limits, model = Map<(Person, Name), ModelFilter>()
     for step in steps {
       match step {
         :put(by, name, rules, routines) => {
@@ -189,7 +196,8 @@ test "a filter is refused just when it would raise the total above the capacity"
           reply = people[Int(by)].client.put(path, filter_with(rules, routines))
           total = model.values().sum(it => it.entries)
           new_total = total - (model.get((by, name))?.entries else 0) + rules + routines
-          if new_total > total and new_total > limit {
+          has_no_place = not model.has((by, name)) and model.size >= limits.filters
+          if has_no_place or (new_total > total and new_total > limits.entries) {
             expect reply.status() == 507 and reply.text_at("error") == "server_full"
           } else {
             expect reply.status() == 202
@@ -209,10 +217,10 @@ test "a filter is refused just when it would raise the total above the capacity"
           teams[Int(by)] = create_team(person.client)
           model.retain((key, _) => key.0 != by)
         }
-        :restart(new_limit) => {
+        :restart(new_limits) => {
           kill()
-          start(["MAX_ENTRIES={new_limit}"])
-          limit = new_limit
+          start(new_limits.as_settings())
+          limits = new_limits
         }
       }
     }

@@ -276,6 +276,9 @@ pub State is saved_state.Stored {
 
     within_capacity = after.total_entries() <= max(before.total_entries(), capacity.max_entries())
     tx.guard_rule("nothing raises the total above the server's capacity", within_capacity)
+
+    within_limit = filters.size() <= max(before.filters.size(), capacity.max_filters())
+    tx.guard_rule("nothing raises the number of filters above the server's limit", within_limit)
   }
 }
 

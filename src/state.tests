@@ -7,7 +7,7 @@ import ./filter { Rule }
 import ./policy { Policy, Waiver }
 import ./samples { Shape, sample_filter }
 
-with settings.Given = settings.give(Capacity { max_entries: 2_000_000 })
+with settings.Given = settings.give(Capacity { max_filters: 1000, max_entries: 2_000_000 })
 
 fn add_team(edit state: State, team: Str, founder: Str) {
   state.teams.insert(team, Private(team, Team { name: "Builds" }))
@@ -218,7 +218,16 @@ test "a team's filters have at most 1,000,000 entries" {
 
 // Each of these filters has six entries.
 test "nothing raises the total above the capacity, or while it's above"
-    with settings.Given = settings.give(Capacity { max_entries: 12 }) {
+    with settings.Given = settings.give(Capacity { max_filters: 1000, max_entries: 12 }) {
+  expect_room_for_two_filters()
+}
+
+test "nothing raises the number of filters above the limit, or while it's above"
+    with settings.Given = settings.give(Capacity { max_filters: 2, max_entries: 1000 }) {
+  expect_room_for_two_filters()
+}
+
+fn expect_room_for_two_filters() {
   (had, has) = (each(0..5), each(0..5))
   is_kept = is_allowed_after(state => add_filters(edit state, had), "ann", state => {
     state.filters.clear()

@@ -22,6 +22,32 @@ fn costliest_filter() -> Text {
   "\{\"default\":\"allow\",\"rules\":[{rules.join(",")}],\"table\":\{{table.join(",")}}}"
 }
 
+// It has no entries, and takes the most memory that such a filter can.
+fn costliest_empty_filter() -> Text {
+  tokens = List.filled_by(32, i => json.quote("{i}".pad_start(64, 't')))
+  table = tokens.map(token => "{token}:\{\"alternate_abi\":true,\"routines\":[]}")
+  "\{\"default\":\"allow\",\"rules\":[],\"table\":\{{table.join(",")}}}"
+}
+
+// Sends such filters, under the longest names, until the server has no place for another.
+fn take_every_place() {
+  filter = costliest_empty_filter()
+  for account in 0..100 {
+    api = steps.sign_up("cy-{account}")
+    for _ in 0..20 {
+      team = steps.create_team(api)
+      had_room = tasks.map_index(100, max_tasks: uploaders, i => {
+        submit_if_room(api, team, "😀".repeat(98) + i.zero_pad(2), filter)
+      })
+
+      steps.wait_for_scans(api, team)
+      if had_room.has(false) { return }
+    }
+  }
+
+  panic("the places didn't run out")
+}
+
 fn start(folder: Literal) -> exec.Child {
   steps.start([
     exec.EnvVar { name: "STET_MEMORY", value: "600M" },
@@ -61,6 +87,7 @@ fn flood_all_at_once() {
   if kept.size != 61 { panic("the server took {kept.size} filters") }
   if gap_counts(bo, busy) != List.filled(61, 16_400) { panic("a report is wrong") }
 
+  take_every_place()
   replaced = tasks.map(
     kept + kept + kept,
     max_tasks: uploaders,

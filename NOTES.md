@@ -17,8 +17,9 @@
    other teams send, even with the costliest policies.
 7. Nobody outside our team can see or change our filters, policies, gaps, violations, members or
    keys. So only our own members and keys can rename our filters.
-8. No submission takes the total of entries above the server's capacity, or raises it while it's
-   above. One that's refused leaves our old filter and its gaps as they were.
+8. No submission takes the total of entries above the server's capacity, or the number of filters
+   above its limit, or raises either while it's above. One that's refused leaves our old filter and
+   its gaps as they were.
 9. When there's a join code, nobody gets an account without it.
 10. The verdict is `pass` just when every allowed call that reaches a blocked routine is waived, by
     the filter and policy as we last submitted them. The sheet lists every violation once, and
@@ -26,6 +27,7 @@
 11. A repaired filter passes its policy, and every call but the unwaived violations keeps its action.
 12. A rename never loses, copies or overwrites a filter, and changes only its name. One that's
     refused changes nothing.
+13. However many filters other teams send, our unchanged filter is accepted again, and scanned.
 
 ## Other rules
 - A trap isn't a denial, so it makes no gap. But it does stop a call, so that call is no violation.
@@ -44,20 +46,20 @@
 - A filter can be renamed while it's pending. Its scan keeps its turn, and no other is added.
 - A rename is refused first for an outsider (404), then for a bad body (400), then for a filter that
   doesn't exist (404), and last for a name that's taken (409).
-- The quotas and the capacity never refuse a rename.
+- The quotas and the server's limits never refuse a rename.
 - `"policy": null` gets 400, and so does an empty `?action=`.
 - A waiver's reason is kept as it's written, even if it's only spaces.
 - A repair is measured as it's sent, which is without whitespace. It isn't checked against the
   team's quota or the server's capacity until it's put.
-- An entry is a rule, a routine, a name in `block` or a waiver. Tokens don't count. The owner has
-  settled that, though filters that are nearly all tokens can then fill the memory, despite rule 6.
+- An entry is a rule, a routine, a name in `block` or a waiver. Tokens don't count.
+- A `PUT` gets 507 `server_full` after 401, 404 and 400, and before a quota's 409.
 - All of a team's members have the same rights, including removing each other. An outsider gets 404.
 - When a member leaves or is removed, the keys that they made and all open invitations end.
 - A team is deleted, with its filters, when its last member leaves. Deleting an account waits up to
   10 s for that, and if the disk is too slow, it happens after the reply.
 - A member can be in 20 teams. A team can have 500 members, 500 open invitations, 100 keys and 100
   filters, which have 1,000,000 entries in all. Going over gets 409.
-- `MAX_ENTRIES` is written in digits. An empty one stops the server from starting.
+- `MAX_ENTRIES` and `MAX_FILTERS` are written in digits. An empty one stops the server from starting.
 - Large uploads and downloads share a sixteenth of the memory limit. Past that, an upload waits its
   turn, and gets 503 after 30 s. A download gets 503.
 - A join code is compared exactly, spaces included. While there's one, a `POST /join` whose body

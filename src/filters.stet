@@ -113,11 +113,12 @@ fn replace_filter(
 
   access.permit_filter_change(state, tx, team)
   submission = Submission { scan_id: tx.new_id(), submitted_at: tx.now, filter: Frozen.of(filter) }
-  total_before = state.total_entries()
+  (filters_before, entries_before) = (state.filters.size(), state.total_entries())
   state.filters.put((team, name), Private(team, submission))
 
-  // A server may be above its capacity, if that was lowered. Failing undoes the `put`.
-  if state.total_entries() > max(total_before, capacity.max_entries()) {
+  // A server may be above a limit, if that was lowered. Failing undoes the `put`.
+  if state.filters.size() > max(filters_before, capacity.max_filters())
+      or state.total_entries() > max(entries_before, capacity.max_entries()) {
     fail error.with_client_message(
       error.new(507, code: "server_full"),
       "the server has no room for it",

@@ -1,5 +1,7 @@
 import tasks
-import server/scenarios { Reply, TestClient, kill, start, stored_rows, wait }
+import server/scenarios {
+  Reply, TestClient, becomes_true, kill, set_disk_fault, start, stored_rows, wait,
+}
 import ./main
 import ./samples { filter_json, rule_json, short_table, waiver_json, with_policy }
 import ./scenes { create_team, post_rename, scanned, sign_up }
@@ -234,6 +236,58 @@ test "a filter is refused just when it would raise the entries or the filters ab
           none => expect client.get("{filters}/{name}").status() == 404
         }
       }
+    }
+  })
+}
+
+// A `put` is sent 32 times, eight at once, which is faster than a team's scans can be saved.
+type Burst =
+  | put(by: Person, name: Name)
+  | put_and_delete(by: Person, name: Name)
+  | rename(by: Person, from: Name, to: Name)
+  | replace_team(by: Person)
+
+type Bursts = List<Burst> where 1 <= it.size <= 4
+
+fn stored_jobs() -> Int {
+  stored_rows().count(row => row.value.contains("scan_id") and row.table != "filters")
+}
+
+test "however fast filters come and go, their jobs don't pile up, and those that stay are scanned" (
+  bursts: Bursts,
+) {
+  set_time_limit(5m)
+  scenarios.run(main.main, settings: ["MAX_FILTERS=4"], () => {
+    people = Person.all.map(person => sign_up(person.name))
+    var teams = people.map(person => create_team(person.client))
+    set_disk_fault(:slow(200ms))
+    for burst in bursts {
+      match burst {
+        :put(by, name) | :put_and_delete(by, name) => {
+          (client, path) = (people[Int(by)].client, "{teams[Int(by)]}/filters/{name}")
+          for _ in 0..4 {
+            tasks.each_index(8, _ => expect client.put(path, five()).status() == 202)
+
+            // That's the server's places, the requests that were under way, and one for each team.
+            expect stored_jobs() <= 4 + 8 + 2
+          }
+
+          if burst is :put_and_delete(_, _) { expect client.delete(path).status() == 204 }
+        }
+        :rename(by, from, to) =>
+          _ = post_rename(people[Int(by)].client, "{teams[Int(by)]}/filters/{from}", to.name)
+        :replace_team(by) => {
+          (person, team) = (people[Int(by)], teams[Int(by)])
+          expect person.client.delete("{team}/members/{person.id}").status() == 204
+          expect not stored_rows().any(row => row.value.contains(team.trim_prefix("/teams/")))
+          teams[Int(by)] = create_team(person.client)
+        }
+      }
+    }
+
+    expect becomes_true(1m, () => stored_jobs() == 0)
+    for by, person in people {
+      expect not person.client.get("{teams[by]}/filters").contains("pending")
     }
   })
 }

@@ -64,7 +64,7 @@
   turn, and gets 503 after 30 s. A download gets 503.
 - A join code is compared exactly, spaces included. While there's one, a `POST /join` whose body
   can't be read gets 403 `bad_join_code` too.
-- A team with 500 scans waiting gets 429 for another.
+- A team with 500 scans waiting gets 429 for another. Those that share a job don't count.
 - Turns at the workers are by team, not by account.
 - Two scans run at a time, unless they'd need over an eighth of the memory limit together. One that
   fails, as on a full disk, stays pending and is tried again.

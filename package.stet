@@ -6,7 +6,7 @@ limits src/main.stet
   may read $BACKUP_SENT
   // `including` lets an operator link a subfolder to another disk, which they name in MORE_DATA.
   may edit ($DATA or data) including $MORE_DATA
-  // This reads any team's filter, so no route may call it.
-  only src/scanner may use src/access.awaiting_scan
+  // These read any team's filters, so no route may call them.
+  only src/scanner may use src/access.awaiting_scan, src/access.oldest_pending_scan
   // Every route and job has to keep the rules that are proved in src/state.stet.
   nobody may use saved_state.Tx.skip_proof

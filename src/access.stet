@@ -84,3 +84,16 @@ pub fn awaiting_scan(state: State, team: Str, scan_id: Str) -> (Text, Submission
   submission = try row.read(private_rows.read_as(team))
   if submission.report is none { (name, submission) } else { none }
 }
+
+// Returns the id of the scan that the team has waited for longest.
+pub fn oldest_pending_scan(state: State, team: Str) -> Text? {
+  claim if result is none { state.is_all_scanned(team) }
+
+  reader = private_rows.read_as(team)
+  pending = state.filters.all().under(team).keys().filter_map(key => {
+    submission = try (try state.filters.get(key)).read(reader)
+    if submission.report is none { (submission.submitted_at, submission.scan_id) } else { none }
+  })
+
+  pending.min()?.1
+}

@@ -249,10 +249,6 @@ type Burst =
 
 type Bursts = List<Burst> where 1 <= it.size <= 4
 
-fn stored_jobs() -> Int {
-  stored_rows().count(row => row.value.contains("scan_id") and row.table != "filters")
-}
-
 test "however fast filters come and go, their jobs don't pile up, and those that stay are scanned" (
   bursts: Bursts,
 ) {
@@ -269,7 +265,7 @@ test "however fast filters come and go, their jobs don't pile up, and those that
             tasks.each_index(8, _ => expect client.put(path, five()).status() == 202)
 
             // That's the server's places, the requests that were under way, and one for each team.
-            expect stored_jobs() <= 4 + 8 + 2
+            expect stored_rows("kit_jobs").size <= 4 + 8 + 2
           }
 
           if burst is :put_and_delete(_, _) { expect client.delete(path).status() == 204 }
@@ -285,7 +281,7 @@ test "however fast filters come and go, their jobs don't pile up, and those that
       }
     }
 
-    expect becomes_true(1m, () => stored_jobs() == 0)
+    expect becomes_true(1m, () => stored_rows("kit_jobs").is_empty())
     for by, person in people {
       expect not person.client.get("{teams[by]}/filters").contains("pending")
     }

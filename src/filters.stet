@@ -83,8 +83,10 @@ fn submit(
   response = slots.run_when_free_by_size("uploads", body.bytes.size, room, 30s, () => {
     filter = sent.read()
     if filter.policy is some(policy) { policy.check_against(filter.table) }
+    is_chained = scanner.has_backlog()
     database.write(request, caller, (state, tx) => {
-      Accepted(summarize(name, replace_filter(edit state, edit tx, team, name, filter))).respond()
+      submission = replace_filter(edit state, edit tx, team, name, filter, is_chained)
+      Accepted(summarize(name, submission)).respond()
     })
   })
 
@@ -97,6 +99,7 @@ fn replace_filter(
   team: Str,
   name: Str,
   filter: Filter,
+  is_chained: Bool,
 ) -> Submission {
   // The filter is stored as it was sent, with no report, and its scan is scheduled.
   claim if succeeds {
@@ -106,7 +109,7 @@ fn replace_filter(
   }
 
   claim if succeeds {
-    any scanner.schedule(_, job) returned _ { job == ScanJob { team, scan_id: result.scan_id } }
+    any scanner.schedule(_, job) returned _ { job == ScanJob { team, scan_id: result.scan_id, is_chained } }
   }
 
   claim state.filters.differs_only_at(old state.filters, (team, name))
@@ -125,7 +128,7 @@ fn replace_filter(
     )
   }
 
-  scanner.schedule(edit tx, ScanJob { team, scan_id: submission.scan_id })
+  scanner.schedule(edit tx, ScanJob { team, scan_id: submission.scan_id, is_chained })
   submission
 }
 

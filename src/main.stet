@@ -33,6 +33,7 @@ claim never uses private_rows.read_as except [
   access.viewer_for,
   access.viewer_for_filters,
   access.awaiting_scan,
+  access.oldest_pending_scan,
   state.State.rules,
 ]
 

@@ -24,7 +24,14 @@ const max_scans_in_queue = 256
 const max_waiting_per_team = 500
 
 // A job finds its filter by the scan's id, since the filter's name can change while it waits.
-pub data ScanJob { team: Text, scan_id: Text }
+pub data ScanJob {
+  team: Text,
+  scan_id: Text,
+
+  // As a chained job ends, it adds another for the team's oldest filter that's still pending. So a
+  // team needs only one at a time, however many filters it sends.
+  is_chained: Bool = false,
+}
 
 pub ScanJob is Json {
   is_saved = true
@@ -37,6 +44,9 @@ ScanJobs is jobs.Queue {
   name = "scans"
   Value = ScanJob
 }
+
+// The queue's owner for a team's chained job. The team's id is the owner of its others.
+fn chain_of(team: Str) -> Text { "{team}/chain" }
 
 // A submission with its report. The type's claim is what carries that fact through the queues.
 pub type Scanned { submission: Submission }
@@ -69,15 +79,34 @@ pub fn add_background_work(edit router: http.Router<Text>) {
   router.background(() => tasks.each_index(worker_count, _ => work_queue.worker(Workers, work)))
 }
 
+// While this is true, new jobs have to be chained. Otherwise those of replaced and deleted filters
+// could fill the memory, since no limit on filters or entries counts them.
+pub fn has_backlog() -> Bool { database.jobs().count(ScanJobs {}) >= capacity.max_filters() }
+
 // Call this in the change that saves the submission, so that a crash can't separate the two.
 pub fn schedule(edit tx: Tx, job: ScanJob) {
-  claim if succeeds { jobs.Queue.add(owner: job.team) called }
+  claim if succeeds and not job.is_chained { jobs.Queue.add(owner: job.team) called }
+  claim if succeeds and job.is_chained {
+    jobs.Queue.add(owner: chain_of(job.team)) called
+      or any jobs.Queue.count_for(owner: counted) returned count {
+        counted == chain_of(job.team) and count > 0
+      }
+  }
 
   if ScanJobs {}.count_for(tx, job.team) >= max_waiting_per_team {
     fail error.new(429, "the team has too many scans waiting", code: "too_many_scans")
   }
 
-  ScanJobs {}.add(edit tx, job.team, job)
+  if not job.is_chained {
+    ScanJobs {}.add(edit tx, job.team, job)
+  } else if ScanJobs {}.count_for(tx, chain_of(job.team)) <= 0 {
+    ScanJobs {}.add(edit tx, chain_of(job.team), job)
+  }
+}
+
+pub fn cancel_jobs(edit tx: Tx, team: Str) {
+  ScanJobs {}.remove_for(edit tx, team)
+  ScanJobs {}.remove_for(edit tx, chain_of(team))
 }
 
 fn wait_for_worker(job: ScanJob) -> Scanned? {
@@ -103,13 +132,27 @@ fn work(job: ScanJob) -> Scanned? {
   scanned else fail error.unavailable("the scan was stopped while it waited for room")
 }
 
-fn save(edit state: State, edit _tx: Tx, job: ScanJob, outcome: Scanned?) {
+fn save(edit state: State, edit tx: Tx, job: ScanJob, outcome: Scanned?) {
   // The job ends when this succeeds, and by then its filter has a report or has gone.
   claim if succeeds {
     every name: Text {
       if state.stored(job.team, name) is some(latest) { not latest.awaits(job.scan_id) }
     }
   }
+
+  // A chain goes on until the team has no pending filter.
+  claim if succeeds and job.is_chained {
+    jobs.Queue.add(owner: chain_of(job.team)) called or state.is_all_scanned(job.team)
+  }
+
+  save_report(edit state, job, outcome)
+  if job.is_chained and access.oldest_pending_scan(state, job.team) is some(scan_id) {
+    ScanJobs {}.add(edit tx, chain_of(job.team), ScanJob { ..job, scan_id })
+  }
+}
+
+fn save_report(edit state: State, job: ScanJob, outcome: Scanned?) {
+  claim if (old state).has_true_reports() { state.has_true_reports() }
 
   // The filter may have been replaced while it was being scanned.
   (name, waiting) = access.awaiting_scan(state, job.team, job.scan_id) else return

@@ -104,6 +104,53 @@ test "whatever fails, a filter that was accepted gets scanned" {
   })
 }
 
+test "whatever fails, filters that share a chained job all get scanned" {
+  scenarios.run(main.main, settings: ["MAX_FILTERS=4"], () => {
+    ann = sign_up("ann").client
+    filters = "{create_team(ann)}/filters"
+
+    // The first four make a backlog, and the rest are sent before any of those jobs has ended.
+    set_disk_fault(:slow(1s))
+    replies = simulate(() => {
+      sent = tasks.map_index(7, i => {
+        _ = tasks.sleep(if i < 4 { 0s } else { 1500ms })
+        ann.put("{filters}/{max(i - 3, 0)}", leaky())
+      })
+
+      wait(10s)
+      sent
+    })
+
+    for i, reply in replies {
+      path = "{filters}/{max(i - 3, 0)}"
+      if reply.end is :status(202) or ann.get(path).status() == 200 {
+        expect scanned(ann, path).int_at("result.gaps") == 2
+      }
+    }
+  })
+}
+
+test "a team has one chained job, which passes on to its oldest pending filter" {
+  var state = State {}, tx = saved_state.fake_tx("", Moment.epoch())
+  for (name, age) in [("a", 1), ("b", 2), ("c", 3)] {
+    waiting = Submission { ..submission(name, "deny"), submitted_at: Moment.epoch() - 1s * age }
+    state.filters.put(("red", name), Private("red", waiting))
+    schedule(edit tx, ScanJob { team: "red", scan_id: name, is_chained: true })
+  }
+
+  for scan_id in ["a", "c", "b"] {
+    expect ScanJobs {}.count_for(tx, chain_of("red")) == 1
+    job = ScanJobs {}.first_for(tx, chain_of("red")) else panic("it was counted")
+    expect job.value == ScanJob { team: "red", scan_id, is_chained: true }
+
+    (_, waiting) = access.awaiting_scan(state, "red", scan_id) else panic("it's pending")
+    ScanJobs {}.cancel(edit tx, job)
+    save(edit state, edit tx, job.value, Scanned(waiting))
+  }
+
+  expect ScanJobs {}.count_for(tx, chain_of("red")) == 0
+}
+
 test "a team can have 500 scans waiting, and that doesn't hold back another team's" {
   var tx = saved_state.fake_tx("ann", Moment.epoch())
   for i in 0..500 { schedule(edit tx, ScanJob { team: "red", scan_id: "{i}" }) }

@@ -7,6 +7,7 @@ import server/store
 import ./capacity
 import ./filter { Filter }
 import ./scan { Report }
+import ./scanner
 
 const max_teams_per_member = 20
 const max_members_per_team = 500
@@ -89,6 +90,12 @@ pub spec fn State.stored(self, team: Str, name: Str) -> Submission? {
   (try @filters.row((team, name))).read(private_rows.read_as(team))
 }
 
+pub spec fn State.is_all_scanned(self, team: Str) -> Bool {
+  every name: Text {
+    if @stored(team, name) is some(submission) { submission.report is not none }
+  }
+}
+
 // Every report is the scan of the very filter that it's stored with.
 pub spec fn State.has_true_reports(self) -> Bool {
   every team: Text, name: Text {
@@ -135,6 +142,7 @@ pub fn State.remove_member(edit self, edit tx: Tx, team: Str, member: Str) {
   if @memberships.count_under(team) > 0 { return }
   @teams.remove(team)
   _ = @filters.remove_range(:under(team))
+  scanner.cancel_jobs(edit tx, team)
 }
 
 spec fn State.has_team_with(self, team: Str, member: Str) -> Bool {

@@ -109,7 +109,9 @@ fn replace_filter(
   }
 
   claim if succeeds {
-    any scanner.schedule(_, job) returned _ { job == ScanJob { team, scan_id: result.scan_id, is_chained } }
+    any scanner.schedule(_, job) returned _ {
+      job == ScanJob { team, scan_id: result.scan_id, is_chained }
+    }
   }
 
   claim state.filters.differs_only_at(old state.filters, (team, name))

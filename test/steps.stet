@@ -55,6 +55,7 @@ pub fn largest_policy() -> Text {
 }
 
 data Joined is Json { token: Text }
+data Key is Json { key: Text }
 data Refusal is Json { error: Text }
 data Team is Json { id: Text }
 pub data Counts { allowed: Int, denied: Int }
@@ -85,8 +86,10 @@ pub fn sign_up(name: Str) -> web.Client { enter("/join", name) }
 
 pub fn log_in(name: Str) -> web.Client { enter("/login", name) }
 
+fn server_url() -> Url { settings.url("URL") else panic("URL isn't set") }
+
 fn enter(path: Url, name: Str) -> web.Client {
-  url = settings.url("URL") else panic("URL isn't set")
+  url = server_url()
   var api = web.Client { site: web.site(url) }
   body = json.object().put("name", name).put("password", "a long password").finish()
   api.auth = web.bearer_from_secret(api.post_json<Joined>(path, body).token, url)
@@ -96,6 +99,12 @@ fn enter(path: Url, name: Str) -> web.Client {
 // Returns the new team's id.
 pub fn create_team(api: web.Client) -> Text {
   api.post_json<Team>("/teams", `{"name": "Builds"}`).id
+}
+
+// Returns a client that uses a new key of the team's.
+pub fn create_key(api: web.Client, team: Str) -> web.Client {
+  made = api.post_json<Key>("/teams/{team}/keys", `{"label": "ci", "password": "a long password"}`)
+  web.Client { ..api, auth: web.bearer_from_secret(made.key, server_url()) }
 }
 
 pub fn submit(api: web.Client, team: Str, name: Str, filter: Str) {

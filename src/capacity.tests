@@ -1,6 +1,7 @@
 import tasks
 import server/scenarios {
-  Reply, TestClient, becomes_true, kill, set_disk_fault, start, stored_rows, wait,
+  Reply, TestClient, anonymous, as_user, becomes_true, kill, set_disk_fault, start, stored_rows,
+  wait,
 }
 import ./main
 import ./samples { filter_json, rule_json, short_table, waiver_json, with_policy }
@@ -285,5 +286,45 @@ test "however fast filters come and go, their jobs don't pile up, and those that
     for by, person in people {
       expect not person.client.get("{teams[by]}/filters").contains("pending")
     }
+  })
+}
+
+// Uses every route that writes, and undoes it all. `prepare` is given the client for each request.
+fn come_and_go(owner: TestClient, team: Str, prepare: fn(TestClient) -> TestClient) {
+  login = `{"name": "bo", "password": "bo password"}`
+  expect prepare(anonymous()).post("/join", login).status() == 200
+  session = as_user("bo").with_login(prepare(anonymous()).post("/login", login))
+  expect prepare(session).post("/logout", "").status() == 204
+
+  logged_in = prepare(anonymous()).post("/login", login)
+  bo = as_user("bo").with_login(logged_in)
+  _ = create_team(prepare(bo))
+  expect prepare(bo).post("{team}/members", scenes.invite(prepare(owner), team)).status() == 204
+
+  key = scenes.create_key(prepare(owner), team)
+  for client in [owner, key.client] {
+    expect gaps_of(prepare(client), "{team}/filters/a", five()) == 2
+    expect post_rename(prepare(client), "{team}/filters/a", "b").status() == 200
+    expect prepare(client).delete("{team}/filters/b").status() == 204
+  }
+
+  expect prepare(owner).delete("{team}/keys/{key.id}").status() == 204
+  expect prepare(owner).delete("{team}/members/{logged_in.text_at("id")}").status() == 204
+  expect prepare(bo).delete("/me").status() == 204
+  wait(10s)
+}
+
+test "no write leaves anything behind for its idempotency key" {
+  scenarios.run(main.main, () => {
+    ann = sign_up("ann").client
+    team = create_team(ann)
+    come_and_go(ann, team, client => copy client)
+    before = stored_rows().map(row => row.table)
+    come_and_go(
+      ann,
+      team,
+      client => client.with_header("idempotency-key", "{Random.below(1 << 50)}"),
+    )
+    expect stored_rows().map(row => row.table) == before
   })
 }

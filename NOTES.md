@@ -27,7 +27,8 @@
 11. A repaired filter passes its policy, and every call but the unwaived violations keeps its action.
 12. A rename never loses, copies or overwrites a filter, and changes only its name. One that's
     refused changes nothing.
-13. However many filters other teams send, our unchanged filter is accepted again, and scanned.
+13. However many filters and idempotency keys other teams send, our unchanged filter is accepted
+    again, and scanned.
 
 ## Other rules
 - A trap isn't a denial, so it makes no gap. But it does stop a call, so that call is no violation.

@@ -74,13 +74,17 @@ fn main() {
     logged_params: ["team", "member", "key"],
   }
 
+  // This ignores the Idempotency-Key header. The library only limits the replies that it keeps for
+  // each caller, so a few callers could fill the memory with them.
+  store_options = saved_state.Options { idempotency_key_ttl: 0s }
+
   // Check the settings first, since opening the data may upgrade it, and that can't be undone.
   http_config.validate(host)
   (room, code) = (capacity.from_settings(), join_code.from_settings())
   with settings.Given<Capacity> = settings.give(room),
       settings.Given<JoinCode> = settings.give(code),
       slots.Slots = slots.SlotTable.new(),
-      saved_state.Store = database.open(),
+      saved_state.Store = database.open(store_options),
       scanner.Workers = scanner.new_workers() {
     cores.each(config.core_count(port), _ => {
       http.serve(

@@ -60,7 +60,6 @@ fn remove_member(caller: SignedIn<Text>, request: Request, team: Str, member: St
     access.permit_team_change(state, tx, team)
     if not state.has_member(team, member) { fail error.not_found() }
     state.remove_member(edit tx, team, member)
-    tx.withhold_stored_responses(member)
     http.empty(204)
   })
 }

@@ -1,7 +1,7 @@
 import tasks
-import server/scenarios { day, move_clock }
+import server/scenarios { day, move_clock, stored_rows }
 import ./main
-import ./scenes { add_teammate, create_team, sign_up }
+import ./scenes { add_teammate, create_key, create_team, sign_up }
 
 with scenarios
 
@@ -42,5 +42,44 @@ test "a removed member can't get back in with an invitation that was open" {
     expect ann.delete("{team}/members/{bo.id}").status() == 204
     expect bo.client.post("{team}/members", spare).status() == 404
     expect bo.client.get("{team}/members").status() == 404
+  })
+}
+
+test "inviting takes a member and their password, and a refusal makes no invitation" {
+  scenarios.run(main.main, () => {
+    (ann, bo) = (sign_up("ann").client, sign_up("bo"))
+    team = create_team(ann)
+    path = "{team}/invitations"
+    (anns, bos) = (`{"password": "ann password"}`, `{"password": "bo password"}`)
+    for body in ["", `{}`, `{"password": null}`] { expect ann.post(path, body).status() == 400 }
+
+    wrong = ann.post(path, bos)
+    expect wrong.status() == 403 and wrong.text_at("error") == "bad_password"
+    for body in [bos, anns] { expect bo.client.post(path, body).status() == 404 }
+    expect create_key(ann, team).client.post(path, anns).status() == 401
+    expect stored_rows("invitations").is_empty()
+
+    made = ann.post(path, anns)
+    expect made.status() == 201
+    acceptance = json.object().put("code", made.text_at("code")).finish()
+    expect bo.client.post("{team}/members", acceptance).status() == 204
+    expect ann.delete("{team}/members/{bo.id}").status() == 204
+
+    // The password is needed every time.
+    expect ann.post(path, `{}`).status() == 400 and ann.post(path, bos).status() == 403
+  })
+}
+
+test "a stolen session can't guess the password any faster by inviting than by making keys" {
+  scenarios.run(main.main, () => {
+    ann = sign_up("ann").client
+    team = create_team(ann)
+    (route, body) = each(
+      ("invitations", `{"password": "a wrong guess"}`),
+      ("keys", `{"label": "ci", "password": "a wrong guess"}`),
+    )
+
+    statuses = tasks.map_index(20, _ => ann.post("{team}/{route}", body).status())
+    expect statuses.count(it => it == 403) <= 6 and statuses.all(it => it is 403 | 429)
   })
 }

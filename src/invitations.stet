@@ -5,6 +5,7 @@ import json { Json }
 import sha256
 import uuid
 import server/http { Created, Reply, Request, Response, SignedIn }
+import server/members
 import server/verbs { Verbs }
 import ./access
 import ./state { database, Invitation }
@@ -19,13 +20,15 @@ pub fn add_routes(edit router: http.Router<Text>) {
 data InvitationResponse is Json { code: Text, expires_at: Moment }
 
 fn invite(caller: SignedIn<Text>, request: Request, team: Str) -> Response {
+  claim before Invitation.new(_) { members.confirm_password(by: caller) returned _ }
+
   database.write(request, caller, (state, tx) => {
     access.permit_team_change(state, tx, team)
     state.remove_expired_invitations(team, tx.now)
 
     code = "{uuid.v4(Random.bytes(16))}"
     expires_at = tx.now + lifetime
-    state.invitations.insert((team, sha256.sha256(code)), Invitation { expires_at })
+    state.invitations.insert((team, sha256.sha256(code)), Invitation(expires_at))
     tx.mark_response_secret()
     Created(InvitationResponse { code, expires_at }).respond()
   })

@@ -18,6 +18,8 @@ pub fn add_routes(edit router: http.Router<Text>) {
 data NewKey is Json { label: Text, password: account.Password }
 
 fn create(caller: SignedIn<Text>, request: Request, team: Str, new: NewKey) -> Response {
+  claim before api_keys.create(password_grace: grace) { grace == 0s }
+
   // Checking first keeps an outsider from learning that the team is out of room for keys.
   _ = access.viewer_for(database.state(), caller, team)
   api_keys.create(

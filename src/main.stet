@@ -5,6 +5,7 @@ import cores
 import settings
 import system
 import server/account
+import server/api_keys
 import server/auth
 import server/config
 import server/http
@@ -39,6 +40,11 @@ claim never uses private_rows.read_as except [
 
 // The route that checks the join code is the only one that signs anyone up.
 claim never uses account.sign_up_with_rules except [accounts.join]
+
+// Only an invitation or a key lets anyone new into a team, and a session alone can't make either.
+claim never uses state.Invitation.new except [invitations.invite]
+claim never uses api_keys.add except [api_keys.create]
+claim never uses api_keys.create except [keys.create]
 
 fn add_routes(edit router: http.Router<Text>) {
   accounts.add_routes(edit router)

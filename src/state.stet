@@ -20,7 +20,12 @@ pub type FilterName = Text where 1 <= it.char_count() <= 100
 
 pub data Team { name: TeamName }
 pub data Membership { joined_at: Moment }
-pub data Invitation { expires_at: Moment }
+
+// Other modules can only make one with `new`, and main.stet says which of them may.
+pub type Invitation { pub readonly expires_at: Moment }
+pub Invitation is store.Row
+
+pub fn Invitation.new(expires_at: Moment) -> Invitation { Invitation { expires_at } }
 
 // A filter as it was last submitted. Each submission has a new `scan_id`, and no `report` until
 // that scan is done.
@@ -216,6 +221,13 @@ pub State is saved_state.Stored {
     kept_by_member =
       tx.keeps_rule("only its members can change a team, or invite others to", by_member)
     proved require kept_by_member
+
+    by_themselves = memberships.all_changes(before.memberships, ((_, member), _, row) => {
+      row is none or member == tx.user_id
+    })
+
+    kept_by_themselves = tx.keeps_rule("nobody puts anyone else in a team", by_themselves)
+    proved require kept_by_themselves
 
     own_filters = filters.all_changes(before.filters, ((team, _), old_row, new_row) => {
       reader = private_rows.read_as(team)

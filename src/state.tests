@@ -41,8 +41,9 @@ test "a row belongs to the team in its key" {
   )
 }
 
-test "only its members can change a team" {
-  expect is_allowed("ann", state => join(edit state, "red", "bo"))
+test "only its members can change a team, and they can't put anyone else in it" {
+  expect is_allowed("ann", state => state.teams.put("red", Private("red", Team { name: "Ours" })))
+  expect not is_allowed("ann", state => join(edit state, "red", "bo"))
   expect is_allowed("bo", state => add_team(edit state, "blue", "bo"))
   expect not is_allowed("bo", state => add_team(edit state, "blue", "ann"))
   expect not is_allowed(each("bo", ""), state => join(edit state, "red", "bo"))
@@ -52,8 +53,21 @@ test "only its members can change a team" {
 test "a member is in at most 20 teams, and a team has at most 500 members" {
   expect is_allowed("ann", state => for i in 1..20 { add_team(edit state, "{i}", "ann") })
   expect not is_allowed("ann", state => for i in 1..21 { add_team(edit state, "{i}", "ann") })
-  expect is_allowed("ann", state => for i in 1..500 { join(edit state, "red", "{i}") })
-  expect not is_allowed("ann", state => for i in 1..501 { join(edit state, "red", "{i}") })
+  expect may_join_team_of(499) and not may_join_team_of(500)
+}
+
+fn may_join_team_of(size: Int) -> Bool {
+  is_allowed_after(
+    state => {
+      for i in 1..size { join(edit state, "red", "{i}") }
+      add_invitations(edit state, 1)
+    },
+    "bo",
+    state => {
+      state.invitations.remove(("red", sha256.sha256("0")))
+      join(edit state, "red", "bo")
+    },
+  )
 }
 
 test "only a member can invite, and a team has at most 500 open invitations" {

@@ -29,6 +29,7 @@
     refused changes nothing.
 13. However many filters and idempotency keys other teams send, our unchanged filter is accepted
     again, and scanned.
+14. A session without its password can't give anyone access to our team that outlasts it.
 
 ## Other rules
 - A trap isn't a denial, so it makes no gap. But it does stop a call, so that call is no violation.
@@ -55,6 +56,9 @@
 - An entry is a rule, a routine, a name in `block` or a waiver. Tokens don't count.
 - A `PUT` gets 507 `server_full` after 401, 404 and 400, and before a quota's 409.
 - All of a team's members have the same rights, including removing each other. An outsider gets 404.
+- Making an invitation or a key is refused first for a team's key (401), then for a bad body (400),
+  an outsider (404), a wrong password (403) and a quota (409). After about five wrong passwords,
+  further tries wait or get 429.
 - When a member leaves or is removed, the keys that they made and all open invitations end.
 - A team is deleted, with its filters, when its last member leaves. Deleting an account waits up to
   10 s for that, and if the disk is too slow, it happens after the reply.

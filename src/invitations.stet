@@ -4,6 +4,7 @@ import error
 import json { Json }
 import sha256
 import uuid
+import server/account
 import server/http { Created, Reply, Request, Response, SignedIn }
 import server/members
 import server/verbs { Verbs }
@@ -13,15 +14,20 @@ import ./state { database, Invitation }
 const lifetime = 168h
 
 pub fn add_routes(edit router: http.Router<Text>) {
-  router.write("POST /teams/:team/invitations", invite)
+  router.with(members.slow, group => group.write("POST /teams/:team/invitations", invite))
   router.write("POST /teams/:team/members", accept)
 }
 
+// This takes the member's password, so that a stolen session can't invite the thief's account.
+data NewInvitation is Json { password: account.Password }
 data InvitationResponse is Json { code: Text, expires_at: Moment }
 
-fn invite(caller: SignedIn<Text>, request: Request, team: Str) -> Response {
+fn invite(caller: SignedIn<Text>, request: Request, team: Str, new: NewInvitation) -> Response {
   claim before Invitation.new(_) { members.confirm_password(by: caller) returned _ }
 
+  // An outsider gets 404, whatever password they send.
+  _ = access.viewer_for(database.state(), caller, team)
+  members.confirm_password(request, caller, new.password, database)
   database.write(request, caller, (state, tx) => {
     access.permit_team_change(state, tx, team)
     state.remove_expired_invitations(team, tx.now)

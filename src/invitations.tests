@@ -1,5 +1,5 @@
 import tasks
-import server/scenarios { day, move_clock, stored_rows }
+import server/scenarios { TestClient, day, move_clock, stored_rows, wait }
 import ./main
 import ./scenes { add_teammate, create_key, create_team, sign_up }
 
@@ -74,12 +74,13 @@ test "a stolen session can't guess the password any faster by inviting than by m
   scenarios.run(main.main, () => {
     ann = sign_up("ann").client
     team = create_team(ann)
-    (route, body) = each(
-      ("invitations", `{"password": "a wrong guess"}`),
-      ("keys", `{"label": "ci", "password": "a wrong guess"}`),
-    )
-
-    statuses = tasks.map_index(20, _ => ann.post("{team}/{route}", body).status())
-    expect statuses.count(it => it == 403) <= 6 and statuses.all(it => it is 403 | 429)
+    by_keys = guess(ann, "{team}/keys", `{"label": "ci", "password": "a wrong guess"}`)
+    wait(day)  // The wrong guesses are forgotten by then.
+    expect guess(ann, "{team}/invitations", `{"password": "a wrong guess"}`) == by_keys
+    expect by_keys.has(429)
   })
+}
+
+fn guess(client: TestClient, path: Str, body: Str) -> List<Int> {
+  tasks.map_index(20, _ => client.post(path, body).status()).sorted()
 }

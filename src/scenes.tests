@@ -18,7 +18,8 @@ pub fn create_team(founder: TestClient, name: Str = "Builds") -> Text {
 
 // Returns the body that accepts the new invitation.
 pub fn invite(inviter: TestClient, team: Str) -> Text {
-  json.object().put("code", inviter.post("{team}/invitations", "").text_at("code")).finish()
+  body = json.object().put("password", "{inviter.name} password").finish()
+  json.object().put("code", inviter.post("{team}/invitations", body).text_at("code")).finish()
 }
 
 pub fn add_teammate(inviter: TestClient, team: Str, name: Str) -> Caller {

@@ -1,4 +1,4 @@
-import server/scenarios { wait }
+import server/scenarios { Checkpoint, as_user, checkpoint, send_sigterm, wait }
 import ./main
 import ./samples { filter_json, rule_json }
 import ./scenes { add_teammate, create_key, create_team, scanned, sign_up }
@@ -77,5 +77,38 @@ test "a key ends when the member who made it leaves, and the team's other keys d
     wait(10s)
     expect ended.client.get("{team}/filters").status() == 401
     expect kept.client.get("{team}/filters").status() == 200
+  })
+}
+
+test "revoking a key by its secret gets 404, and the log shows who tried but not the secret" {
+  scenarios.run(main.main, () => {
+    (ann, bo) = (sign_up("ann"), sign_up("bo").client)
+    (team, other) = (create_team(ann.client), create_team(bo))
+    began = checkpoint()
+    made = ann.client.post("{team}/keys", `{"label": "ci", "password": "ann password"}`)
+    (id, secret) = (made.text_at("id"), made.text_at("key"))
+    script = as_user("script").with_header("authorization", "Bearer {secret}")
+
+    for tried in [team, other] {
+      since = checkpoint()
+      expect ann.client.delete("{tried}/keys/{secret}").status() == 404
+      expect is_audited(since, [ann.id, tried.trim_prefix("/teams/")])
+    }
+
+    expect script.get("{team}/filters").status() == 200
+    since = checkpoint()
+    expect ann.client.delete("{team}/keys/{id}").status() == 204
+    expect is_audited(since, [ann.id, team.trim_prefix("/teams/"), id])
+    expect script.get("{team}/filters").status() == 401
+
+    send_sigterm()
+    expect began.places_reached(secret).is_empty()
+  })
+}
+
+// True if one line about a revocation has all of the ids.
+fn is_audited(since: Checkpoint, ids: [Text]) -> Bool {
+  since.log_lines().any(line => {
+    line.contains("DELETE /teams/:team/keys/:key") and ids.all(id => line.contains(id))
   })
 }

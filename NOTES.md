@@ -30,6 +30,7 @@
 13. However many filters and idempotency keys other teams send, our unchanged filter is accepted
     again, and scanned.
 14. A session without its password can't give anyone access to our team that outlasts it.
+15. No secret is logged, even if it's sent in a path where an id belongs.
 
 ## Other rules
 - A trap isn't a denial, so it makes no gap. But it does stop a call, so that call is no violation.

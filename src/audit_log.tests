@@ -52,7 +52,10 @@ test "the log shows the team of a write, and the member whom it removes" {
 
     since = checkpoint()
     expect ann.client.put("{team}/filters/ci", example_json()).status() == 202
-    expect ann.client.delete("{team}/members/{bo.id}").status() == 204
+
+    // An escape in the id doesn't hide it.
+    escaped = each(copy bo.id, bo.id.replace("m", "%6D"))
+    expect ann.client.delete("{team}/members/{escaped}").status() == 204
     expect since.was_logged("/filters/:name caller {ann.id} on {team_id}")
     expect since.was_logged("/members/:member caller {ann.id} on {team_id} {bo.id}")
   })

@@ -15,6 +15,7 @@ import server/saved_state
 import server/slots
 import ./access
 import ./accounts
+import ./audit_log
 import ./capacity { Capacity }
 import ./filters
 import ./gaps
@@ -74,11 +75,7 @@ fn main() {
   host = settings.host("HOST") else "127.0.0.1"
   port = settings.port("PORT") else 8080
 
-  http_config = http.Config {
-    max_body: 65_536,
-    max_body_memory: capacity.max_body_memory(),
-    logged_params: ["team", "member", "key"],
-  }
+  http_config = http.Config { max_body: 65_536, max_body_memory: capacity.max_body_memory() }
 
   // This ignores the Idempotency-Key header. The library only limits the replies that it keeps for
   // each caller, so a few callers could fill the memory with them.
@@ -101,6 +98,7 @@ fn main() {
         http.coded_errors,
         add_routes,
         store: database.upkeep(),
+        order: audit_log.LogKnownIds {},
       )
     })
   }

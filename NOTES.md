@@ -68,6 +68,8 @@
 - `MAX_ENTRIES` and `MAX_FILTERS` are written in digits. An empty one stops the server from starting.
 - Large uploads and downloads share a sixteenth of the memory limit. Past that, an upload waits its
   turn, and gets 503 after 30 s. A download gets 503.
+- Sheets and repairs take turns at being built: one for each 256M of the memory limit, but at least
+  one and no more than there are cores. One that has waited 20 s gets 503.
 - A join code is compared exactly, spaces included. While there's one, a `POST /join` whose body
   can't be read gets 403 `bad_join_code` too.
 - A team with 500 scans waiting gets 429 for another. Those that share a job don't count.

@@ -1,4 +1,5 @@
 // How much the server has room for.
+import cores
 import runtime
 import settings
 import system
@@ -66,3 +67,8 @@ pub fn max_bytes_being_parsed() -> Size { memory_limit() / 256 }
 // A scan takes up to about 1 KB for each entry while it runs, and scans share an eighth of the
 // limit. One that's larger than this goes alone.
 pub fn max_entries_being_scanned() -> Size { memory_limit() / 8 / 1024 }
+
+// The largest sheet takes about 100 MB while it's built, and keeps a core busy.
+pub fn max_downloads_being_built() -> Int {
+  max(1, min(memory_limit() / (256 << 20), cores.count()))
+}

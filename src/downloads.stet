@@ -1,10 +1,35 @@
-// What every download of a scan's results checks first.
+// What the downloads of a scan's results have in common.
 import error
-import server/http { SignedIn }
+import server/http { Request, Response, SignedIn }
 import server/members { Members }
+import server/slots
 import ./access
+import ./capacity
 import ./scan { Report }
-import ./state { State, Submission }
+import ./state { database, State, Submission }
+
+// A large download takes more CPU time than a request is usually allowed. Only a few requests can
+// go past that at once, and the rest get 500, unless their route has a time limit of its own.
+pub const options = http.Options { time_limit: 60s }
+
+// Downloads take turns at being built. One gives up well before its time limit, which would get it
+// 504.
+pub fn in_turn(
+  request: Request,
+  build: pure fn(State, Members) -> Response fails error.Error,
+) -> Response {
+  response = slots.run_when_free(
+    "downloads",
+    () => capacity.max_downloads_being_built(),
+    20s,
+    () => {
+      accounts = database.members()
+      database.read(request, state => build(state, accounts))
+    },
+  )
+
+  response else fail error.unavailable("too many results are being downloaded")
+}
 
 // A script names its own scan, so that it can't mistake another submission's results for its own.
 // An empty `scan` is refused too, as it's probably a variable that wasn't set.

@@ -8,10 +8,12 @@ import ./access
 import ./downloads { Wanted }
 import ./gap_sheet
 import ./scan
-import ./state { database, FilterName, State }
+import ./state { FilterName, State }
 
 pub fn add_routes(edit router: http.Router<Text>) {
-  router.read("GET /teams/:team/filters/:name/gaps.csv", download)
+  router.with(downloads.options, group => {
+    group.read("GET /teams/:team/filters/:name/gaps.csv", download)
+  })
 }
 
 fn download(
@@ -21,8 +23,7 @@ fn download(
   name: FilterName,
   wanted: Wanted,
 ) -> Response {
-  accounts = database.members()
-  database.read(request, state => {
+  downloads.in_turn(request, (state, accounts) => {
     sheets.download("{name}-gaps.csv", sheet_for(state, accounts, caller, team, name, wanted.scan))
   })
 }

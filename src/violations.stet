@@ -11,13 +11,15 @@ import ./downloads { Wanted }
 import ./filter { Filter, max_filter_bytes }
 import ./policy { Policy }
 import ./repair { Stop }
-import ./state { database, FilterName, State }
+import ./state { FilterName, State }
 import ./violation
 import ./violation_sheet
 
 pub fn add_routes(edit router: http.Router<Text>) {
-  router.read("GET /teams/:team/filters/:name/violations.csv", download)
-  router.read("GET /teams/:team/filters/:name/repaired", show_repaired)
+  router.with(downloads.options, group => {
+    group.read("GET /teams/:team/filters/:name/violations.csv", download)
+    group.read("GET /teams/:team/filters/:name/repaired", show_repaired)
+  })
 }
 
 fn download(
@@ -27,8 +29,7 @@ fn download(
   name: FilterName,
   wanted: Wanted,
 ) -> Response {
-  accounts = database.members()
-  database.read(request, state => {
+  downloads.in_turn(request, (state, accounts) => {
     sheet = sheet_for(state, accounts, caller, team, name, wanted.scan)
     sheets.download("{name}-violations.csv", sheet)
   })
@@ -69,8 +70,7 @@ fn show_repaired(
   wanted: Wanted,
   asked: RepairQuery,
 ) -> Response {
-  accounts = database.members()
-  database.read(request, state => {
+  downloads.in_turn(request, (state, accounts) => {
     http.json(200, repaired_source(state, accounts, caller, team, name, wanted.scan, asked.action))
   })
 }

@@ -1,4 +1,4 @@
-// Replaces a few small filters far faster than the built server can get to their scans. It takes
+// Replaces a few small filters far faster than the built server can get to their scans. It can take
 // over a minute, so the gate doesn't run it. README.md says how to.
 import exec
 import tasks

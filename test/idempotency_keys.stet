@@ -1,9 +1,8 @@
-// Sends the built server more idempotency keys than its memory could hold replies for. It takes
-// over a minute, so the gate doesn't run it. README.md says how to.
+// Sends the built server more idempotency keys than its memory could hold replies for.
 import exec
 import tasks
 import web
-import ../test/steps { run_a_build }
+import ./steps { run_a_build }
 
 fn start() -> exec.Child {
   steps.start([exec.EnvVar { name: "STET_MEMORY", value: "48M" }])

@@ -1,9 +1,7 @@
 # Notes
 
 ## Open questions
-- The ticket on renaming allows any name that `PUT` accepts, but its list leaves out some that `PUT`
-  refuses: those where `.` or `..` is set apart by `\` or `;`, such as `..;a` and `a\.`. No route could
-  reach a filter under such a name, so a rename refuses them too. Is that what's wanted?
+None.
 
 ## Rules that must always hold
 1. Every gap that we're shown is real: the same routine is denied one way and allowed another. No

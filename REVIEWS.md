@@ -1,5 +1,9 @@
 # Reviews
 
+The owner has settled every point that the two reviews below left to decide. Those on idempotency
+keys, filters that are nearly all tokens, a logged secret and a stolen session have been fixed, and
+the program stays as it is on the rest.
+
 ## 2027-01-07, at 936d6e0
 **No bug was found.** All of this was tried on the built server:
 - 2,500 random filters and policies with odd names, against a separate model. The gaps, counts,

@@ -283,6 +283,7 @@ test "however fast filters come and go, their jobs don't pile up, and those that
     }
 
     expect becomes_true(1m, () => stored_rows("kit_jobs").is_empty())
+    wait(200ms)  // A change is on the disk before its sync ends, and a GET only sees it after.
     for by, person in people {
       expect not person.client.get("{teams[by]}/filters").contains("pending")
     }

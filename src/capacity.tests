@@ -5,7 +5,7 @@ import server/scenarios {
 }
 import ./main
 import ./samples { filter_json, rule_json, short_table, waiver_json, with_policy }
-import ./scenes { create_team, post_rename, scanned, sign_up }
+import ./scenes { create_team, outcome, post_rename, put_and_scan, scanned, sign_up }
 
 with scenarios
 
@@ -111,6 +111,21 @@ test "each of a policy's names and waivers is an entry" {
 
     start(["MAX_ENTRIES=8"])
     expect gaps_of(ann, path, with_policy(five(), ["execve"], waivers)) == 2
+  })
+}
+
+test "a full server gives a repair, but has no room for it" {
+  scenarios.run(main.main, settings: ["MAX_ENTRIES=7"], () => {
+    ann = sign_up("ann").client
+    path = "{create_team(ann)}/filters/ci"
+    summary = put_and_scan(ann, path, samples.example_with_policy())
+    expect outcome(summary) == (2, "fail", 1, 1, "[]")
+    repaired = ann.get("{path}/repaired")
+    expect repaired.status() == 200 and repaired.int_at("rules.size") == 2
+    expect is_full(ann.put(path, repaired.body)) and ann.get(path).body == summary.body
+
+    start(["MAX_ENTRIES=8"])
+    expect outcome(put_and_scan(ann, path, repaired.body)) == (1, "pass", 0, 1, "[]")
   })
 }
 
@@ -327,5 +342,27 @@ test "no write leaves anything behind for its idempotency key" {
       client => client.with_header("idempotency-key", "{Random.below(1 << 50)}"),
     )
     expect stored_rows().map(row => row.table) == before
+  })
+}
+
+test "a request that's sent again with its idempotency key runs again" {
+  scenarios.run(main.main, () => {
+    ann = sign_up("ann").client
+    path = "{create_team(ann)}/filters/ci"
+    repeating = ann.with_header("idempotency-key", "the-same-each-time")
+    for _ in 0..2 {
+      expect repeating.post("/teams", `{"name": "Plugins"}`).status() == 201
+    }
+
+    expect ann.get("/teams").int_at("teams.size") == 3
+
+    (first, second) = (repeating.put(path, five()), repeating.put(path, five()))
+    expect first.status() == 202 and second.status() == 202
+    expect first.text_at("scan") != second.text_at("scan")
+
+    _ = scanned(ann, path)
+    replaced = ann.get("{path}/gaps.csv?scan={first.text_at("scan")}")
+    expect replaced.status() == 409 and replaced.text_at("error") == "scan_replaced"
+    expect ann.get("{path}/gaps.csv?scan={second.text_at("scan")}").status() == 200
   })
 }

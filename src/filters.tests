@@ -107,3 +107,17 @@ test "one call can be evaluated" {
     expect ann.get("{path}/evaluate?token=i386&number={each(-1, 1 << 32)}").status() == 400
   })
 }
+
+test "a misspelt name in a query is ignored, and a repeated one is refused" {
+  scenarios.run(main.main, () => {
+    ann = sign_up("ann").client
+    path = "{create_team(ann)}/filters/ci"
+    _ = scenes.put_and_scan(ann, path, samples.example_with_policy())
+    expect scenes.rows(ann.get("{path}/gaps.csv?scna=x")).size == 1 + 2
+    expect ann.get("{path}/repaired?acton=trap").json_at("rules.0")
+      == rule_json("x86_64", 1_073_741_883, 1_073_741_883, "deny")
+
+    repeated = ann.get("{path}/evaluate?token=i386&number=3&number=11")
+    expect repeated.status() == 400 and repeated.text_at("field") == "number"
+  })
+}

@@ -45,6 +45,22 @@ test "a removed member can't get back in with an invitation that was open" {
   })
 }
 
+test "a member can use up an invitation, and logging out ends no invitation or key" {
+  scenarios.run(main.main, () => {
+    (ann, bo) = (sign_up("ann").client, sign_up("bo").client)
+    (team, _) = (create_team(ann), create_team(bo))
+    script = create_key(ann, team).client
+    (first, second) = (scenes.invite(ann, team), scenes.invite(ann, team))
+    expect ann.post("{team}/members", first).status() == 204
+    expect ann.get("{team}/members").int_at("members.size") == 1
+    expect bo.post("{team}/members", first).status() == 404
+
+    expect ann.post("/logout", "").status() == 204 and ann.get("/teams").status() == 401
+    expect script.get("{team}/filters").status() == 200
+    expect bo.post("{team}/members", second).status() == 204
+  })
+}
+
 test "inviting takes a member and their password, and a refusal makes no invitation" {
   scenarios.run(main.main, () => {
     (ann, bo) = (sign_up("ann").client, sign_up("bo"))

@@ -78,3 +78,18 @@ test "the verdict follows the violations, whatever the gaps are" with scenarios 
       == (2, "fail", 1, 1, "[1]")
   })
 }
+
+test "a policy blocks by exact name, so another spelling of a routine passes" with scenarios {
+  table = short_table.replace(`[11, "execve"]`, `[11, "sys_execve"]`)
+  filter = filter_json("allow", [rule_json("x86_64", 0, 4_294_967_295, "deny")], table)
+  scenarios.run(main.main, () => {
+    ann = sign_up("ann").client
+    path = "{create_team(ann)}/filters/ci"
+    expect outcome(put_and_scan(ann, path, with_policy(filter, ["execve"])))
+      == (1, "pass", 0, 0, "[]")
+    expect scenes.rows(ann.get("{path}/gaps.csv"))[1..]
+      == ["read,i386,3,no,default,x86_64,0,no,rules[0]"]
+    expect ann.get("{path}/evaluate?token=i386&number=11").body.trim()
+      == `{"action":"allow","by":"default","routine":"sys_execve"}`
+  })
+}

@@ -3,7 +3,7 @@ import server/scenarios {
   Reply, TestClient, anonymous, kill, set_disk_fault, start, stored_rows, wait,
 }
 import ./main
-import ./samples { example_json, waiver_json, with_policy }
+import ./samples { example_json, example_with_policy }
 import ./scenes { create_key, create_team, outcome, post_rename, put_and_scan, scanned, sign_up }
 
 with scenarios
@@ -12,10 +12,6 @@ with scenarios
 const routes: List<Text> = [
   "source", "evaluate?token=i386&number=11", "repaired", "gaps.csv", "violations.csv",
 ]
-
-fn example_with_policy() -> Text {
-  with_policy(example_json(), ["execve"], [waiver_json("i386", 11, "old loader")])
-}
 
 fn names(client: TestClient, filters: Str) -> List<Text> {
   listed = client.get(filters)

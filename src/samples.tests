@@ -32,6 +32,11 @@ pub fn example_json(action: Str = "deny") -> Text {
   filter_json("allow", [rule_json("x86_64", 59, 59, action)], short_table)
 }
 
+// README.md's first example with its policy, which has 7 entries.
+pub fn example_with_policy(reason: Str = "old loader") -> Text {
+  with_policy(example_json(), ["execve"], [waiver_json("i386", 11, reason)])
+}
+
 // It blocks execve, and has a waiver that's used and one that isn't.
 pub fn example_with_waivers() -> Text {
   waivers = [waiver_json("i386", 11, "=old loader"), waiver_json("x86_64", 59, "shell")]

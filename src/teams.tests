@@ -1,6 +1,7 @@
 import tasks
 import server/scenarios { anonymous, kill, start, stored_rows, wait }
 import ./main
+import ./samples
 import ./scenes { add_teammate, create_team, sign_up }
 
 with scenarios
@@ -52,5 +53,19 @@ test "when two members remove each other at once, one of them stays" {
 
     expect statuses.has(204) and statuses.has(404)
     expect stored_rows("memberships").size == 1
+  })
+}
+
+test "an outsider's bad body is refused in the same way, whether or not the team exists" {
+  scenarios.run(main.main, () => {
+    (ann, bo) = (sign_up("ann").client, sign_up("bo").client)
+    (anns, _) = (create_team(ann), create_team(bo))
+    _ = scenes.put_and_scan(ann, "{anns}/filters/a", samples.example_json())
+    for team in [anns, "/teams/none"] {
+      expect bo.post("{team}/invitations", `{}`).status() == 400
+      expect bo.post("{team}/keys", `{}`).status() == 400
+      expect bo.put("{team}/filters/a", `{}`).status() == 400
+      expect bo.post("{team}/filters/a/rename", `{}`).status() == 404
+    }
   })
 }

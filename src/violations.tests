@@ -67,6 +67,17 @@ test "a name or a reason stays in its own cell, and can't run as a formula" {
   })
 }
 
+test "a reason can get a ' inside it in the sheet, and the source has it as it was written" {
+  scenarios.run(main.main, () => {
+    ann = sign_up("ann").client
+    path = "{create_team(ann)}/filters/ci"
+    _ = put_and_scan(ann, path, samples.example_with_policy("ok;+1 from security"))
+    expect ann.get("{path}/violations.csv").body.lines().last()
+      == `"execve","i386","11","no","default","ok;'+1 from security"`
+    expect ann.get("{path}/source").text_at("policy.waive.0.reason") == "ok;+1 from security"
+  })
+}
+
 test "a replaced scan is refused first, then a pending one, and then a filter with no policy" {
   route = each(routes)
   scenarios.run(main.main, () => {

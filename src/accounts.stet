@@ -6,7 +6,8 @@ import server/http { Anyone, NoLimit, Request, Response, SignedIn }
 import server/members
 import server/verbs { Verbs }
 import ./join_code { JoinCode }
-import ./state { database, State }
+import ./leaving
+import ./state { database }
 
 pub fn add_routes(edit router: http.Router<Text>) {
   router.write("POST /logout", log_out)
@@ -18,7 +19,7 @@ pub fn add_routes(edit router: http.Router<Text>) {
     group.write("DELETE /me", leave)
   })
 
-  members.on_removed(edit router, database, State.leave_all_teams)
+  members.on_removed(edit router, database, leaving.leave_all_teams)
 }
 
 // server/members limits the rate of these two itself.

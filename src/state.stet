@@ -7,7 +7,6 @@ import server/store
 import ./capacity
 import ./filter { Filter }
 import ./scan { Report }
-import ./scanner
 
 const max_teams_per_member = 20
 const max_members_per_team = 500
@@ -126,60 +125,6 @@ pub fn State.add_member(edit self, tx: Tx, team: Str, member: Str) {
 pub fn State.remove_expired_invitations(edit self, team: Str, now: Moment) {
   for (key, invitation) in @invitations.all().under(team).to_list() {
     if invitation.expires_at <= now { @invitations.remove(key) }
-  }
-}
-
-// The keys that the member made and the team's open invitations end too, since those would let
-// them back in. A team is deleted with its last member, as nobody could manage it any more.
-pub fn State.remove_member(edit self, edit tx: Tx, team: Str, member: Str) {
-  // A new table won't compile until it's listed here.
-  State { teams: _, memberships: _, invitations: _, filters: _ } = self
-
-  if not @teams.has(team) { panic("a team that has members exists") }
-  @memberships.remove((team, member))
-  _ = @invitations.remove_range(:under(team))
-  for key in api_keys.list(tx.members, :team(team)) {
-    invariant tx.user_id == (old tx).user_id
-
-    if key.creator == member { api_keys.revoke(edit tx, :team(team), key.id) }
-  }
-
-  if @memberships.count_under(team) > 0 { return }
-  @teams.remove(team)
-  _ = @filters.remove_range(:under(team))
-  scanner.cancel_jobs(edit tx, team)
-}
-
-spec fn State.has_team_with(self, team: Str, member: Str) -> Bool {
-  @teams.row(team) is not none and @memberships.row((team, member)) is not none
-}
-
-// The library calls this as the member whose account was deleted.
-pub fn State.leave_all_teams(edit self, edit tx: Tx, member: Str) {
-  require member == tx.user_id
-
-  for team in @teams_of(member) {
-    invariant tx.user_id == member
-    invariant every id: Text {
-      if @teams.row(id) is not none { (old self).teams.row(id) is not none }
-    }
-
-    // Only the member's own teams change.
-    invariant every id: Text {
-      (old self).has_team_with(id, member) or identical(@teams.row(id), (old self).teams.row(id))
-    }
-
-    invariant every key: (Text, Text) {
-      (old self).has_team_with(key.0, member)
-        or identical(@memberships.row(key), (old self).memberships.row(key))
-    }
-
-    invariant every key: (Text, [u8; 32]) {
-      (old self).has_team_with(key.0, member)
-        or identical(@invitations.row(key), (old self).invitations.row(key))
-    }
-
-    @remove_member(edit tx, team, member)
   }
 }
 

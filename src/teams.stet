@@ -5,6 +5,7 @@ import server/http { Created, Reply, Request, Response, SignedIn }
 import server/private_rows { Private }
 import server/verbs { Verbs }
 import ./access
+import ./leaving
 import ./state { database, Team, TeamName }
 
 pub fn add_routes(edit router: http.Router<Text>) {
@@ -59,7 +60,7 @@ fn remove_member(caller: SignedIn<Text>, request: Request, team: Str, member: St
   database.write(request, caller, (state, tx) => {
     access.permit_team_change(state, tx, team)
     if not state.has_member(team, member) { fail error.not_found() }
-    state.remove_member(edit tx, team, member)
+    leaving.remove_member(edit state, edit tx, team, member)
     http.empty(204)
   })
 }

@@ -8,5 +8,5 @@ limits src/main.stet
   may edit ($DATA or data) including $MORE_DATA
   // These read any team's filters, so no route may call them.
   only src/scanner may use src/access.awaiting_scan, src/access.oldest_pending_scan
-  // Every route and job has to keep the rules that are proved in src/state.stet.
+  // Every route and job has to keep the rules that are proved in src/rules.stet.
   nobody may use saved_state.Tx.skip_proof

@@ -69,3 +69,13 @@ test "an outsider's bad body is refused in the same way, whether or not the team
     }
   })
 }
+
+test "going over a quota gets 409, with a message that gives the limit" {
+  scenarios.run(main.main, () => {
+    ann = sign_up("ann").client
+    for _ in 0..20 { _ = create_team(ann) }
+    refusal = ann.post("/teams", `{"name":"Builds"}`)
+    expect refusal.status() == 409
+    expect refusal.text_at("message") == "A member can be in at most 20 teams."
+  })
+}

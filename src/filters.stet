@@ -13,7 +13,7 @@ import ./capacity
 import ./filter { Action, Filter, max_filter_bytes }
 import ./policy_result { PolicyResult }
 import ./scan { Counts }
-import ./scanner { ScanJob }
+import ./scanner { Scheduler }
 import ./state { database, FilterName, State, Submission }
 
 pub fn add_routes(edit router: http.Router<Text>) {
@@ -83,9 +83,9 @@ fn submit(
   response = slots.run_when_free_by_size("uploads", body.bytes.size, room, 30s, () => {
     filter = sent.read()
     if filter.policy is some(policy) { policy.check_against(filter.table) }
-    is_chained = scanner.has_backlog()
+    scheduler = Scheduler()
     database.write(request, caller, (state, tx) => {
-      submission = replace_filter(edit state, edit tx, team, name, filter, is_chained)
+      submission = replace_filter(edit state, edit tx, scheduler, team, name, filter)
       Accepted(summarize(name, submission)).respond()
     })
   })
@@ -96,10 +96,10 @@ fn submit(
 fn replace_filter(
   edit state: State,
   edit tx: Tx,
+  scheduler: Scheduler,
   team: Str,
   name: Str,
   filter: Filter,
-  is_chained: Bool,
 ) -> Submission {
   // The filter is stored as it was sent, with no report, and its scan is scheduled.
   claim if succeeds {
@@ -109,9 +109,7 @@ fn replace_filter(
   }
 
   claim if succeeds {
-    any scanner.schedule(_, job) returned _ {
-      job == ScanJob { team, scan_id: result.scan_id, is_chained }
-    }
+    Scheduler.schedule(scheduler, _, team, result.scan_id) returned _
   }
 
   claim state.filters.differs_only_at(old state.filters, (team, name))
@@ -130,7 +128,7 @@ fn replace_filter(
     )
   }
 
-  scanner.schedule(edit tx, ScanJob { team, scan_id: submission.scan_id, is_chained })
+  scheduler.schedule(edit tx, team, submission.scan_id)
   submission
 }
 

@@ -24,18 +24,15 @@ const max_scans_in_queue = 256
 const max_waiting_per_team = 500
 
 // A job finds its filter by the scan's id, since the filter's name can change while it waits.
-pub data ScanJob {
-  team: Text,
-  scan_id: Text,
+// `Scheduler` says when a job is shared.
+pub data ScanJob { team: Text, scan_id: Text, is_shared: Bool = false }
 
-  // As a chained job ends, it adds another for the team's oldest filter that's still pending. So a
-  // team needs only one at a time, however many filters it sends.
-  is_chained: Bool = false,
-}
-
+// Jobs that earlier builds saved may still be waiting. The first of those had the filter's `name`,
+// and later ones called a shared job "chained".
 pub ScanJob is Json {
   is_saved = true
   removed = ["name"]
+  is_shared as "is_chained"
 }
 
 data ScanJobs {}
@@ -45,8 +42,9 @@ ScanJobs is jobs.Queue {
   Value = ScanJob
 }
 
-// The queue's owner for a team's chained job. The team's id is the owner of its others.
-fn chain_of(team: Str) -> Text { "{team}/chain" }
+// The queue's owner for a team's shared job. The team's id is the owner of its others. This text is
+// saved with the job, so it keeps the old word too.
+fn shared_job_owner(team: Str) -> Text { "{team}/chain" }
 
 // A submission with its report. The type's claim is what carries that fact through the queues.
 pub type Scanned { submission: Submission }
@@ -79,34 +77,45 @@ pub fn add_background_work(edit router: http.Router<Text>) {
   router.background(() => tasks.each_index(worker_count, _ => work_queue.worker(Workers, work)))
 }
 
-// While this is true, new jobs have to be chained. Otherwise those of replaced and deleted filters
-// could fill the memory, since no limit on filters or entries counts them.
-pub fn has_backlog() -> Bool { database.jobs().count(ScanJobs {}) >= capacity.max_filters() }
+// Decides whether a scan gets a job of its own. It does, unless the server has a backlog of as many
+// jobs as it has places for filters. Past that, the jobs of replaced and deleted filters could fill
+// the memory, since no limit counts them. So a team's new scans then share one job, which `save`
+// passes on to the team's oldest pending filter until there are none.
+pub type Scheduler { has_backlog: Bool }
+
+// Make one just before the change that uses it, since a change can't count all teams' jobs.
+pub fn Scheduler.new() -> Scheduler {
+  Scheduler { has_backlog: database.jobs().count(ScanJobs {}) >= capacity.max_filters() }
+}
 
 // Call this in the change that saves the submission, so that a crash can't separate the two.
-pub fn schedule(edit tx: Tx, job: ScanJob) {
-  claim if succeeds and not job.is_chained { jobs.Queue.add(owner: job.team) called }
-  claim if succeeds and job.is_chained {
-    jobs.Queue.add(owner: chain_of(job.team)) called
+pub fn Scheduler.schedule(self, edit tx: Tx, team: Str, scan_id: Str) {
+  claim if succeeds and not @has_backlog { jobs.Queue.add(owner: team) called }
+  claim if succeeds and @has_backlog {
+    jobs.Queue.add(owner: shared_job_owner(team)) called
       or any jobs.Queue.count_for(owner: counted) returned count {
-        counted == chain_of(job.team) and count > 0
+        counted == shared_job_owner(team) and count > 0
       }
   }
 
-  if ScanJobs {}.count_for(tx, job.team) >= max_waiting_per_team {
+  if ScanJobs {}.count_for(tx, team) >= max_waiting_per_team {
     fail error.new(429, "the team has too many scans waiting", code: "too_many_scans")
   }
 
-  if not job.is_chained {
-    ScanJobs {}.add(edit tx, job.team, job)
-  } else if ScanJobs {}.count_for(tx, chain_of(job.team)) <= 0 {
-    ScanJobs {}.add(edit tx, chain_of(job.team), job)
+  if not @has_backlog {
+    ScanJobs {}.add(edit tx, team, ScanJob { team, scan_id })
+  } else if ScanJobs {}.count_for(tx, shared_job_owner(team)) <= 0 {
+    add_shared_job(edit tx, team, scan_id)
   }
+}
+
+fn add_shared_job(edit tx: Tx, team: Str, scan_id: Str) {
+  ScanJobs {}.add(edit tx, shared_job_owner(team), ScanJob { team, scan_id, is_shared: true })
 }
 
 pub fn cancel_jobs(edit tx: Tx, team: Str) {
   ScanJobs {}.remove_for(edit tx, team)
-  ScanJobs {}.remove_for(edit tx, chain_of(team))
+  ScanJobs {}.remove_for(edit tx, shared_job_owner(team))
 }
 
 fn wait_for_worker(job: ScanJob) -> Scanned? {
@@ -140,14 +149,14 @@ fn save(edit state: State, edit tx: Tx, job: ScanJob, outcome: Scanned?) {
     }
   }
 
-  // A chain goes on until the team has no pending filter.
-  claim if succeeds and job.is_chained {
-    jobs.Queue.add(owner: chain_of(job.team)) called or state.is_all_scanned(job.team)
+  // A shared job goes on until the team has no pending filter.
+  claim if succeeds and job.is_shared {
+    jobs.Queue.add(owner: shared_job_owner(job.team)) called or state.is_all_scanned(job.team)
   }
 
   save_report(edit state, job, outcome)
-  if job.is_chained and access.oldest_pending_scan(state, job.team) is some(scan_id) {
-    ScanJobs {}.add(edit tx, chain_of(job.team), ScanJob { ..job, scan_id })
+  if job.is_shared and access.oldest_pending_scan(state, job.team) is some(scan_id) {
+    add_shared_job(edit tx, job.team, scan_id)
   }
 }
 

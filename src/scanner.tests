@@ -104,7 +104,7 @@ test "whatever fails, a filter that was accepted gets scanned" {
   })
 }
 
-test "whatever fails, filters that share a chained job all get scanned" {
+test "whatever fails, filters that share a job all get scanned" {
   scenarios.run(main.main, settings: ["MAX_FILTERS=4"], () => {
     ann = sign_up("ann").client
     filters = "{create_team(ann)}/filters"
@@ -130,37 +130,41 @@ test "whatever fails, filters that share a chained job all get scanned" {
   })
 }
 
-test "a team has one chained job, which passes on to its oldest pending filter" {
+test "a team has one shared job, which passes on to its oldest pending filter" {
   var state = State {}, tx = saved_state.fake_tx("", Moment.epoch())
   for (name, age) in [("a", 1), ("b", 2), ("c", 3)] {
     waiting = Submission { ..submission(name, "deny"), submitted_at: Moment.epoch() - 1s * age }
     state.filters.put(("red", name), Private("red", waiting))
-    schedule(edit tx, ScanJob { team: "red", scan_id: name, is_chained: true })
+    Scheduler { has_backlog: true }.schedule(edit tx, "red", name)
   }
 
   for scan_id in ["a", "c", "b"] {
-    expect ScanJobs {}.count_for(tx, chain_of("red")) == 1
-    job = ScanJobs {}.first_for(tx, chain_of("red")) else panic("it was counted")
-    expect job.value == ScanJob { team: "red", scan_id, is_chained: true }
+    expect ScanJobs {}.count_for(tx, shared_job_owner("red")) == 1
+    job = ScanJobs {}.first_for(tx, shared_job_owner("red")) else panic("it was counted")
+    expect job.value == ScanJob { team: "red", scan_id, is_shared: true }
 
     (_, waiting) = access.awaiting_scan(state, "red", scan_id) else panic("it's pending")
     ScanJobs {}.cancel(edit tx, job)
     save(edit state, edit tx, job.value, Scanned(waiting))
   }
 
-  expect ScanJobs {}.count_for(tx, chain_of("red")) == 0
+  expect ScanJobs {}.count_for(tx, shared_job_owner("red")) == 0
+}
+
+test "a shared job is saved as earlier builds saved it" {
+  saved = `{"team":"red","scan_id":"1","is_chained":true}`
+  job = ScanJob { team: "red", scan_id: "1", is_shared: true }
+  expect json.decode<ScanJob>(saved) == job and json.encode(job) == saved
+  expect shared_job_owner("red") == "red/chain"
 }
 
 test "a team can have 500 scans waiting, and that doesn't hold back another team's" {
+  scheduler = Scheduler { has_backlog: false }
   var tx = saved_state.fake_tx("ann", Moment.epoch())
-  for i in 0..500 { schedule(edit tx, ScanJob { team: "red", scan_id: "{i}" }) }
+  for i in 0..500 { scheduler.schedule(edit tx, "red", "{i}") }
 
-  expect schedule(edit tx, ScanJob { team: "red", scan_id: "500" }) fails error.Error {
-    status: 429,
-    ..,
-  }
-
-  schedule(edit tx, ScanJob { team: "blue", scan_id: "501" })
+  expect scheduler.schedule(edit tx, "red", "500") fails error.Error { status: 429, .. }
+  scheduler.schedule(edit tx, "blue", "501")
 }
 
 fn work_slowly(_job: ScanJob) -> Scanned? {

@@ -30,13 +30,14 @@ pub fn Reason.label(self) -> Text {
   }
 }
 
-pub data Verdict { action: Action, reason: Reason }
+// What a filter does with one call, and why.
+pub data Decision { action: Action, reason: Reason }
 
 pub spec fn matches(rule: Rule, call: Call) -> Bool {
   rule.token == call.token and rule.from <= call.number <= rule.to
 }
 
-pub fn Filter.evaluate(self, call: Call) -> Verdict {
+pub fn Filter.evaluate(self, call: Call) -> Decision {
   claim if not @table.has(call.token) { result.action is :deny }
 
   claim match result.reason {
@@ -51,19 +52,19 @@ pub fn Filter.evaluate(self, call: Call) -> Verdict {
       and every rule in @rules { not matches(rule, call) }
   }
 
-  if not @table.has(call.token) { return Verdict { action: :deny, reason: :undeclared_token } }
+  if not @table.has(call.token) { return Decision { action: :deny, reason: :undeclared_token } }
 
   for index, rule in @rules {
     if rule.from <= call.number <= rule.to and rule.token == call.token {
-      return Verdict { action: rule.action, reason: :rule(index) }
+      return Decision { action: rule.action, reason: :rule(index) }
     }
   }
 
-  Verdict { action: @default, reason: :default }
+  Decision { action: @default, reason: :default }
 }
 
 // Returns a number up to which every call from `call` on matches the same rules, and so gets the
-// same verdict. It lets a scan go through the rules once for a run of numbers, not once for each.
+// same decision. It lets a scan go through the rules once for a run of numbers, not once for each.
 pub fn Filter.end_of_run(self, call: Call) -> RawNumber {
   claim result >= call.number
   claim every number: RawNumber {

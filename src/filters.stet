@@ -250,10 +250,10 @@ pub fn evaluation(
   }
 
   filter = access.viewer_for_filters(state, accounts, caller, team).submission(state, name).filter
-  verdict = filter.evaluate(call)
+  decision = filter.evaluate(call)
   Evaluation {
-    action: verdict.action,
-    by: verdict.reason.label(),
+    action: decision.action,
+    by: decision.reason.label(),
     routine: call_table.routine_of(filter.table, call),
   }
 }

@@ -22,12 +22,12 @@ import ./gaps
 import ./invitations
 import ./join_code { JoinCode }
 import ./keys
+import ./policy_downloads
 import ./privacy
 import ./renaming
 import ./scanner
 import ./state { database }
 import ./teams
-import ./violations
 
 // A team's rows can only be read by those whom access.stet has let in, by their scan, and by
 // the rules.
@@ -57,7 +57,7 @@ fn add_routes(edit router: http.Router<Text>) {
   router.with(http.Options { caller_kinds: ["_", "team_key"] }, group => {
     filters.add_routes(edit group)
     gaps.add_routes(edit group)
-    violations.add_routes(edit group)
+    policy_downloads.add_routes(edit group)
     renaming.add_routes(edit group)
   })
 

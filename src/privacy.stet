@@ -9,9 +9,9 @@ import server/private_rows { Private }
 import ./call_table { Call }
 import ./filters { Evaluation, FiltersResponse, Summary }
 import ./gaps
+import ./policy_downloads
 import ./repair { Stop }
 import ./state { State, Submission }
-import ./violations
 
 // Every GET route that reads filters, with its inputs. Add a case for each new one.
 pub type Get =
@@ -19,7 +19,7 @@ pub type Get =
   | summary(name: Text)
   | source(name: Text)
   | evaluation(name: Text, call: Call)
-  | sheet(name: Text, scan_id: Text?)
+  | gaps(name: Text, scan_id: Text?)
   | violations(name: Text, scan_id: Text?)
   | repaired(name: Text, scan_id: Text?, stop: Stop)
 
@@ -28,7 +28,9 @@ type Outcome =
   | summary(Summary)
   | source(Text)
   | evaluation(Evaluation)
-  | sheet(csv.Writer)
+  | gaps(csv.Writer)
+  | violations(csv.Writer)
+  | repaired(Text)
   | refused(error.Error)
 
 fn outcome_of(
@@ -54,11 +56,12 @@ fn reply_to(
     :source(name) => :source(filters.source(state, accounts, caller, team, name))
     :evaluation(name, call) =>
       :evaluation(filters.evaluation(state, accounts, caller, team, name, call))
-    :sheet(name, scan_id) => :sheet(gaps.sheet_for(state, accounts, caller, team, name, scan_id))
+    :gaps(name, scan_id) => :gaps(gaps.sheet_for(state, accounts, caller, team, name, scan_id))
     :violations(name, scan_id) =>
-      :sheet(violations.sheet_for(state, accounts, caller, team, name, scan_id))
-    :repaired(name, scan_id, stop) =>
-      :source(violations.repaired_source(state, accounts, caller, team, name, scan_id, stop))
+      :violations(policy_downloads.violations_sheet(state, accounts, caller, team, name, scan_id))
+    :repaired(name, scan_id, stop) => :repaired(
+      policy_downloads.repaired_source(state, accounts, caller, team, name, scan_id, stop)
+    )
   }
 }
 
@@ -98,7 +101,7 @@ pub fn hidden_filter_changes_no_reply(
   prove if get is :summary(_) { identical(before, after) }
   prove if get is :source(_) { identical(before, after) }
   prove if get is :evaluation(_, _) { identical(before, after) }
-  prove if get is :sheet(_, _) { identical(before, after) }
+  prove if get is :gaps(_, _) { identical(before, after) }
   prove if get is :violations(_, _) { identical(before, after) }
   prove if get is :repaired(_, _, _) { identical(before, after) }
   proof_only(identical(before, after))

@@ -3,7 +3,7 @@
 import json { Json }
 import server/store
 import ./call_table { Call, CallNumber, RawNumber, Routine, Token, alternate_abi_bit, routine_of }
-import ./filter { Filter, Reason, Verdict }
+import ./filter { Filter, Reason, Decision }
 import ./gap_list { GapList }
 import ./policy_result { PolicyResult }
 
@@ -41,19 +41,19 @@ data ReportV1 { max_number: CallNumber, counts: Counts, gaps: List<Gap> }
 pub ReportV1 is store.Row
 
 // A call that reaches a routine, and what the filter does with it.
-data Way { call: Call, routine: Routine, verdict: Verdict }
+data Way { call: Call, routine: Routine, decision: Decision }
 
 spec fn Counts.total(self) -> Int { @allowed + @denied + @trapped }
 
 spec fn Gap.is_real(self, filter: Filter) -> Bool {
   routine_of(filter.table, @allowed) == some(@routine)
     and routine_of(filter.table, @denied) == some(@routine)
-    and filter.evaluate(@allowed) == Verdict { action: :allow, reason: @allowed_by }
-    and filter.evaluate(@denied) == Verdict { action: :deny, reason: @denied_by }
+    and filter.evaluate(@allowed) == Decision { action: :allow, reason: @allowed_by }
+    and filter.evaluate(@denied) == Decision { action: :deny, reason: @denied_by }
 }
 
 spec fn Way.is_real(self, filter: Filter) -> Bool {
-  routine_of(filter.table, @call) == some(@routine) and filter.evaluate(@call) == @verdict
+  routine_of(filter.table, @call) == some(@routine) and filter.evaluate(@call) == @decision
 }
 
 spec fn has_call(ways: [Way], call: Call) -> Bool {
@@ -142,11 +142,13 @@ fn sweep(
   claim counts.total() == (old counts).total() + last + 1 - first
 
   architecture = filter.table.get(token) else panic("only declared tokens are scanned")
-  var verdict = filter.evaluate(Call { token, number: first })
+  var decision = filter.evaluate(Call { token, number: first })
   var end_of_run = filter.end_of_run(Call { token, number: first })
   for number in first..last + 1 {
     invariant every later: RawNumber {
-      if number <= later <= end_of_run { filter.evaluate(Call { token, number: later }) == verdict }
+      if number <= later <= end_of_run {
+        filter.evaluate(Call { token, number: later }) == decision
+      }
     }
 
     invariant every call: Call {
@@ -164,18 +166,18 @@ fn sweep(
     invariant counts.total() == (old counts).total() + number - first
 
     if number > end_of_run {
-      verdict = filter.evaluate(Call { token, number })
+      decision = filter.evaluate(Call { token, number })
       end_of_run = filter.end_of_run(Call { token, number })
     }
 
-    match verdict.action {
+    match decision.action {
       :allow => counts.allowed += 1
       :deny => counts.denied += 1
       :trap => counts.trapped += 1
     }
 
     if architecture.routine_at(number) is some(routine) {
-      ways.push(Way { call: Call { token, number }, routine, verdict })
+      ways.push(Way { call: Call { token, number }, routine, decision })
     }
   }
 }
@@ -184,12 +186,12 @@ spec fn Gap.is_among(self, ways: [Way]) -> Bool {
   ways.has(Way {
     call: @allowed,
     routine: @routine,
-    verdict: Verdict { action: :allow, reason: @allowed_by },
+    decision: Decision { action: :allow, reason: @allowed_by },
   })
     and ways.has(Way {
       call: @denied,
       routine: @routine,
-      verdict: Verdict { action: :deny, reason: @denied_by },
+      decision: Decision { action: :deny, reason: @denied_by },
     })
 }
 
@@ -199,8 +201,8 @@ fn gaps_among(ways: [Way]) -> List<Gap> {
   claim every gap in result { gap.is_among(ways) }
   claim every allowed in ways, denied in ways {
     if allowed.routine == denied.routine
-        and allowed.verdict.action is :allow
-        and denied.verdict.action is :deny {
+        and allowed.decision.action is :allow
+        and denied.decision.action is :deny {
       any gap in result { gap.allowed == allowed.call }
     }
   }
@@ -208,14 +210,14 @@ fn gaps_among(ways: [Way]) -> List<Gap> {
   var first_denied = Map<Routine, Way>()
   for index, way in ways {
     invariant every routine, denied in first_denied {
-      ways.has(denied) and denied.routine == routine and denied.verdict.action is :deny
+      ways.has(denied) and denied.routine == routine and denied.decision.action is :deny
     }
 
     invariant every done in ways[..index] {
-      if done.verdict.action is :deny { first_denied.has(done.routine) }
+      if done.decision.action is :deny { first_denied.has(done.routine) }
     }
 
-    if way.verdict.action is :deny and not first_denied.has(way.routine) {
+    if way.decision.action is :deny and not first_denied.has(way.routine) {
       first_denied[way.routine] = way
     }
   }
@@ -224,14 +226,14 @@ fn gaps_among(ways: [Way]) -> List<Gap> {
   for index, way in ways {
     invariant every gap in gaps { has_call(ways[..index], gap.allowed) }
 
-    if way.verdict.action is not :allow { continue }
+    if way.decision.action is not :allow { continue }
     denied = first_denied.get(way.routine) else continue
     gaps.push(Gap {
       routine: way.routine,
       allowed: way.call,
-      allowed_by: way.verdict.reason,
+      allowed_by: way.decision.reason,
       denied: denied.call,
-      denied_by: denied.verdict.reason,
+      denied_by: denied.decision.reason,
     })
   }
 

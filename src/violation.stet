@@ -1,7 +1,7 @@
 // Finds the allowed calls that reach a routine which a policy blocks. They take little time to find
 // and would take much memory to keep, so a report only counts them.
 import ./call_table { Architecture, Call, RawNumber, Routine, Token, routine_of }
-import ./filter { Filter, Reason, Verdict }
+import ./filter { Filter, Reason, Decision }
 import ./policy { Policy, Waiver, WaiverReason }
 
 // It borrows its texts, since a filter can have two violations for each routine that it lists.
@@ -29,7 +29,7 @@ pub spec fn is_waived(policy: Policy, call: Call) -> Bool {
 spec fn Violation.is_real(self, filter: Filter, policy: Policy) -> Bool {
   routine_of(filter.table, @call()) == some(@routine)
     and policy.block.has(@routine)
-    and filter.evaluate(@call()) == Verdict { action: :allow, reason: @allowed_by }
+    and filter.evaluate(@call()) == Decision { action: :allow, reason: @allowed_by }
     and match @waiver {
       none => not is_waived(policy, @call())
       some(reason) => policy.waive.has(Waiver { token: @token, number: @number, reason })
@@ -102,11 +102,11 @@ fn find_for_token(
 
   numbers = architecture.numbers()
   var found = List<Violation>()
-  var verdict = filter.evaluate(Call { token, number: 0 })
+  var decision = filter.evaluate(Call { token, number: 0 })
   var end_of_run = filter.end_of_run(Call { token, number: 0 })
   for index, number in numbers {
     invariant every later in numbers[index..] {
-      if later <= end_of_run { filter.evaluate(Call { token, number: later }) == verdict }
+      if later <= end_of_run { filter.evaluate(Call { token, number: later }) == decision }
     }
 
     invariant every violation in found { numbers[..index].has(violation.number) }
@@ -121,18 +121,18 @@ fn find_for_token(
 
     call = Call { token, number }
     if number > end_of_run {
-      verdict = filter.evaluate(call)
+      decision = filter.evaluate(call)
       end_of_run = filter.end_of_run(call)
     }
 
-    if verdict.action is not :allow { continue }
+    if decision.action is not :allow { continue }
     waiver: read WaiverReason? = if waived.get(call) is some(position) {
       policy.waive[position].reason
     } else {
       none
     }
 
-    found.push(Violation { routine, token, number, allowed_by: verdict.reason, waiver })
+    found.push(Violation { routine, token, number, allowed_by: decision.reason, waiver })
   }
 
   found

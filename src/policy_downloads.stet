@@ -17,12 +17,12 @@ import ./violation_sheet
 
 pub fn add_routes(edit router: http.Router<Text>) {
   router.with(downloads.options, group => {
-    group.read("GET /teams/:team/filters/:name/violations.csv", download)
-    group.read("GET /teams/:team/filters/:name/repaired", show_repaired)
+    group.read("GET /teams/:team/filters/:name/violations.csv", download_violations)
+    group.read("GET /teams/:team/filters/:name/repaired", download_repaired)
   })
 }
 
-fn download(
+fn download_violations(
   caller: SignedIn<Text>,
   request: Request,
   team: Str,
@@ -30,12 +30,12 @@ fn download(
   wanted: Wanted,
 ) -> Response {
   downloads.in_turn(request, (state, accounts) => {
-    sheet = sheet_for(state, accounts, caller, team, name, wanted.scan)
+    sheet = violations_sheet(state, accounts, caller, team, name, wanted.scan)
     sheets.download("{name}-violations.csv", sheet)
   })
 }
 
-pub fn sheet_for(
+pub fn violations_sheet(
   state: State,
   accounts: Members,
   caller: SignedIn<Text>,
@@ -62,7 +62,7 @@ pub fn sheet_for(
 data RepairQuery { action: Stop = :deny }
 RepairQuery is http.Query { null_is_none = false }
 
-fn show_repaired(
+fn download_repaired(
   caller: SignedIn<Text>,
   request: Request,
   team: Str,

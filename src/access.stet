@@ -67,6 +67,17 @@ pub fn Viewer.submission(self, state: State, name: Str) -> Submission {
   @open(error.found(state.filters.get((@reader.owner, name))))
 }
 
+// Returns one of the team's submissions to its members and keys. Anyone else gets 404.
+pub fn submission_for(
+  state: State,
+  accounts: Members,
+  caller: SignedIn<Text>,
+  team: Str,
+  name: Str,
+) -> Submission {
+  viewer_for_filters(state, accounts, caller, team).submission(state, name)
+}
+
 // Returns the submission that a background scan is for, with the name that it has now, unless it
 // has been replaced, deleted or already scanned.
 pub fn awaiting_scan(state: State, team: Str, scan_id: Str) -> (Text, Submission)? {

@@ -5,6 +5,7 @@ import server/members { Members }
 import server/slots
 import ./access
 import ./capacity
+import ./filter { Filter }
 import ./scan { Report }
 import ./state { database, State, Submission }
 
@@ -36,26 +37,29 @@ pub fn in_turn(
 pub data Wanted { scan: Text? }
 pub Wanted is http.Query { null_is_none = false }
 
+// Who is asking for which filter's results, and for which scan's, if they named one.
+pub data Download { caller: read SignedIn<Text>, team: Str, name: Str, scan_id: Text? }
+
+// How claims name the submission that a download is of.
+pub spec fn Download.stored_in(self, state: State) -> Submission? { state.stored(@team, @name) }
+
 // The team gets a download as soon as the scan is done, unless it asks for another scan's.
-pub spec fn is_ready(
-  state: State,
-  accounts: Members,
-  caller: SignedIn<Text>,
-  team: Str,
-  name: Str,
-  scan_id: Text?,
-) -> Bool {
-  access.is_insider(state, accounts, caller, team)
-    and state.stored(team, name) is some(latest)
+pub spec fn Download.is_ready(self, state: State, accounts: Members) -> Bool {
+  access.is_insider(state, accounts, @caller, @team)
+    and @stored_in(state) is some(latest)
     and latest.report is not none
-    and (scan_id is none or scan_id == latest.scan_id)
+    and (@scan_id is none or @scan_id == latest.scan_id)
 }
 
-pub fn finished_report(submission: Submission, scan_id: Text?) -> Frozen<Report> {
-  if scan_id is some(id) and id != submission.scan_id {
+pub data FinishedScan { filter: Frozen<Filter>, report: Frozen<Report> }
+
+pub fn Download.finished_scan(self, state: State, accounts: Members) -> FinishedScan {
+  submission = access.submission_for(state, accounts, @caller, @team, @name)
+  if @scan_id is some(id) and id != submission.scan_id {
     fail error.conflict("that isn't the filter's latest scan", code: "scan_replaced")
   }
 
   // An empty sheet would pass for a filter that has nothing wrong with it.
-  submission.report else fail error.conflict("the scan isn't done", code: "scan_pending")
+  report = submission.report else fail error.conflict("the scan isn't done", code: "scan_pending")
+  FinishedScan { filter: submission.filter, report }
 }

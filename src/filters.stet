@@ -213,7 +213,7 @@ pub fn summary(
     }
   }
 
-  summarize(name, access.viewer_for_filters(state, accounts, caller, team).submission(state, name))
+  summarize(name, access.submission_for(state, accounts, caller, team, name))
 }
 
 pub fn source(
@@ -223,9 +223,7 @@ pub fn source(
   team: Str,
   name: Str,
 ) -> Text {
-  json.encode(
-    access.viewer_for_filters(state, accounts, caller, team).submission(state, name).filter
-  )
+  json.encode(access.submission_for(state, accounts, caller, team, name).filter)
 }
 
 pub data Evaluation { action: Action, by: Text, routine: Text? }
@@ -249,7 +247,7 @@ pub fn evaluation(
       and result.routine == call_table.routine_of(latest.filter.table, call)
   }
 
-  filter = access.viewer_for_filters(state, accounts, caller, team).submission(state, name).filter
+  filter = access.submission_for(state, accounts, caller, team, name).filter
   decision = filter.evaluate(call)
   Evaluation {
     action: decision.action,

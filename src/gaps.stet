@@ -4,48 +4,40 @@ import server/http { Request, Response, SignedIn }
 import server/members { Members }
 import server/sheets
 import server/verbs { Verbs }
-import ./access
-import ./downloads { Wanted }
+import ./downloads { Download, Wanted }
 import ./gap_sheet
 import ./scan
 import ./state { FilterName, State }
 
 pub fn add_routes(edit router: http.Router<Text>) {
   router.with(downloads.options, group => {
-    group.read("GET /teams/:team/filters/:name/gaps.csv", download)
+    group.read("GET /teams/:team/filters/:name/gaps.csv", download_gaps)
   })
 }
 
-fn download(
+fn download_gaps(
   caller: SignedIn<Text>,
   request: Request,
   team: Str,
   name: FilterName,
   wanted: Wanted,
 ) -> Response {
+  download = Download { caller, team, name, scan_id: wanted.scan }
   downloads.in_turn(request, (state, accounts) => {
-    sheets.download("{name}-gaps.csv", sheet_for(state, accounts, caller, team, name, wanted.scan))
+    sheets.download("{name}-gaps.csv", sheet_for(state, accounts, download))
   })
 }
 
-pub fn sheet_for(
-  state: State,
-  accounts: Members,
-  caller: SignedIn<Text>,
-  team: Str,
-  name: Str,
-  scan_id: Text?,
-) -> csv.Writer {
-  claim succeeds == downloads.is_ready(state, accounts, caller, team, name, scan_id)
+pub fn sheet_for(state: State, accounts: Members, download: Download) -> csv.Writer {
+  claim succeeds == download.is_ready(state, accounts)
 
   // The sheet shows just what a scan of the stored filter finds.
   claim if succeeds
       and state.has_true_reports()
-      and state.stored(team, name) is some(latest)
+      and download.stored_in(state) is some(latest)
       and scan.scan(latest.filter) returns found {
     gap_sheet.shows(result.pending_text(), found.gaps.items())
   }
 
-  submission = access.viewer_for_filters(state, accounts, caller, team).submission(state, name)
-  gap_sheet.of(downloads.finished_report(submission, scan_id).gaps)
+  gap_sheet.of(download.finished_scan(state, accounts).report.gaps)
 }

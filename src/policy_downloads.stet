@@ -6,8 +6,7 @@ import server/http { Request, Response, SignedIn }
 import server/members { Members }
 import server/sheets
 import server/verbs { Verbs }
-import ./access
-import ./downloads { Wanted }
+import ./downloads { Download, Wanted }
 import ./filter { Filter, max_filter_bytes }
 import ./policy { Policy }
 import ./repair { Stop }
@@ -29,32 +28,25 @@ fn download_violations(
   name: FilterName,
   wanted: Wanted,
 ) -> Response {
+  download = Download { caller, team, name, scan_id: wanted.scan }
   downloads.in_turn(request, (state, accounts) => {
-    sheet = violations_sheet(state, accounts, caller, team, name, wanted.scan)
-    sheets.download("{name}-violations.csv", sheet)
+    sheets.download("{name}-violations.csv", violations_sheet(state, accounts, download))
   })
 }
 
-pub fn violations_sheet(
-  state: State,
-  accounts: Members,
-  caller: SignedIn<Text>,
-  team: Str,
-  name: Str,
-  scan_id: Text?,
-) -> csv.Writer {
+pub fn violations_sheet(state: State, accounts: Members, download: Download) -> csv.Writer {
   claim succeeds
-    == (downloads.is_ready(state, accounts, caller, team, name, scan_id)
-      and state.stored(team, name) is some(latest)
+    == (download.is_ready(state, accounts)
+      and download.stored_in(state) is some(latest)
       and latest.filter.policy is not none)
 
   claim if succeeds
-      and state.stored(team, name) is some(latest)
+      and download.stored_in(state) is some(latest)
       and latest.filter.policy is some(policy) {
     violation_sheet.shows(result.pending_text(), violation.find(latest.filter, policy))
   }
 
-  filter = scanned_filter(state, accounts, caller, team, name, scan_id)
+  filter = download.finished_scan(state, accounts).filter
   violation_sheet.of(violation.find(filter, policy_of(filter)))
 }
 
@@ -70,23 +62,16 @@ fn download_repaired(
   wanted: Wanted,
   asked: RepairQuery,
 ) -> Response {
+  download = Download { caller, team, name, scan_id: wanted.scan }
   downloads.in_turn(request, (state, accounts) => {
-    http.json(200, repaired_source(state, accounts, caller, team, name, wanted.scan, asked.action))
+    http.json(200, repaired_source(state, accounts, download, asked.action))
   })
 }
 
-pub fn repaired_source(
-  state: State,
-  accounts: Members,
-  caller: SignedIn<Text>,
-  team: Str,
-  name: Str,
-  scan_id: Text?,
-  stop: Stop,
-) -> Text {
+pub fn repaired_source(state: State, accounts: Members, download: Download, stop: Stop) -> Text {
   // The team gets the repair of the stored filter, unless that would be too large to put.
-  claim if downloads.is_ready(state, accounts, caller, team, name, scan_id)
-      and state.stored(team, name) is some(latest)
+  claim if download.is_ready(state, accounts)
+      and download.stored_in(state) is some(latest)
       and latest.filter.policy is some(policy)
       and repair.repaired(latest.filter, policy, stop) is some(fixed)
       and json.encode(fixed).size <= 2_000_000 {
@@ -95,26 +80,13 @@ pub fn repaired_source(
     fails
   }
 
-  filter = scanned_filter(state, accounts, caller, team, name, scan_id)
+  filter = download.finished_scan(state, accounts).filter
   if repair.repaired(filter, policy_of(filter), stop) is some(fixed) {
     source = json.encode(fixed)
     if source.size <= max_filter_bytes { return source }
   }
 
   fail error.conflict("the repaired filter would be too large", code: "repair_too_large")
-}
-
-fn scanned_filter(
-  state: State,
-  accounts: Members,
-  caller: SignedIn<Text>,
-  team: Str,
-  name: Str,
-  scan_id: Text?,
-) -> Frozen<Filter> {
-  submission = access.viewer_for_filters(state, accounts, caller, team).submission(state, name)
-  _ = downloads.finished_report(submission, scan_id)
-  submission.filter
 }
 
 fn policy_of(filter: Filter) -> read Policy {

@@ -7,6 +7,7 @@ import server/http { SignedIn }
 import server/members { Members }
 import server/private_rows { Private }
 import ./call_table { Call }
+import ./downloads { Download }
 import ./filters { Evaluation, FiltersResponse, Summary }
 import ./gaps
 import ./policy_downloads
@@ -56,12 +57,16 @@ fn reply_to(
     :source(name) => :source(filters.source(state, accounts, caller, team, name))
     :evaluation(name, call) =>
       :evaluation(filters.evaluation(state, accounts, caller, team, name, call))
-    :gaps(name, scan_id) => :gaps(gaps.sheet_for(state, accounts, caller, team, name, scan_id))
-    :violations(name, scan_id) =>
-      :violations(policy_downloads.violations_sheet(state, accounts, caller, team, name, scan_id))
-    :repaired(name, scan_id, stop) => :repaired(
-      policy_downloads.repaired_source(state, accounts, caller, team, name, scan_id, stop)
-    )
+    :gaps(name, scan_id) =>
+      :gaps(gaps.sheet_for(state, accounts, Download { caller, team, name, scan_id }))
+    :violations(name, scan_id) => {
+      download = Download { caller, team, name, scan_id }
+      :violations(policy_downloads.violations_sheet(state, accounts, download))
+    }
+    :repaired(name, scan_id, stop) => {
+      download = Download { caller, team, name, scan_id }
+      :repaired(policy_downloads.repaired_source(state, accounts, download, stop))
+    }
   }
 }
 

@@ -2,7 +2,7 @@
 import csv
 import ./gap_list { GapList }
 import ./scan { Gap }
-import ./sheet_cells { cells_of, expected_cells, has_rows }
+import ./sheet { cells_of, expected_cells, has_rows }
 
 // The sheet as README.md describes it. This shares nothing with the code that writes it.
 spec fn expected_rows(gaps: [Gap]) -> [List<Text>] {
@@ -27,21 +27,8 @@ pub fn of(gaps: GapList) -> csv.Writer {
   // The library proves that no cell in such a sheet can run as a formula.
   claim result.is_for_spreadsheet()
 
-  spec table = expected_rows(gaps.items())
-  var sheet = csv.Writer.for_people(',')
-  sheet.write_row(header())
-  proof csv.written_table_grows(sheet.pending_text(), "", table, 0, sheet)
-  for index in 0..gaps.size() {
-    invariant sheet.escapes_formulas() and sheet.separator_byte() == ','
-    invariant csv.is_written_table(sheet.pending_text(), table[..index + 1], ',', true)
-
-    spec before = sheet.pending_text()
-    sheet.write_row(row_of(gaps.at(index)))
-    proof csv.written_table_grows(sheet.pending_text(), before, table, index + 1, sheet)
-  }
-
-  proof csv.written_table_reads_back(sheet.pending_text(), table, ',', true)
-  sheet
+  spec expected = expected_rows(gaps.items())
+  sheet.write(header(), gaps.size(), index => row_of(gaps.at(index)), proof_only(expected))
 }
 
 fn header() -> List<Text> {

@@ -1,6 +1,6 @@
 // A filter's violations as a CSV sheet.
 import csv
-import ./sheet_cells { cells_of, expected_cells, has_rows }
+import ./sheet { cells_of, expected_cells, has_rows }
 import ./violation { Violation }
 
 // The sheet as README.md describes it. This shares nothing with the code that writes it.
@@ -25,21 +25,8 @@ pub fn of(violations: [Violation]) -> csv.Writer {
   // The library proves that no cell in such a sheet can run as a formula.
   claim result.is_for_spreadsheet()
 
-  spec table = expected_rows(violations)
-  var sheet = csv.Writer.for_people(',')
-  sheet.write_row(header())
-  proof csv.written_table_grows(sheet.pending_text(), "", table, 0, sheet)
-  for index, violation in violations {
-    invariant sheet.escapes_formulas() and sheet.separator_byte() == ','
-    invariant csv.is_written_table(sheet.pending_text(), table[..index + 1], ',', true)
-
-    spec before = sheet.pending_text()
-    sheet.write_row(row_of(violation))
-    proof csv.written_table_grows(sheet.pending_text(), before, table, index + 1, sheet)
-  }
-
-  proof csv.written_table_reads_back(sheet.pending_text(), table, ',', true)
-  sheet
+  spec expected = expected_rows(violations)
+  sheet.write(header(), violations.size, index => row_of(violations[index]), proof_only(expected))
 }
 
 fn header() -> List<Text> {

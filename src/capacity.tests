@@ -4,26 +4,17 @@ import server/scenarios {
   wait,
 }
 import ./main
-import ./samples { filter_json, rule_json, short_table, waiver_json, with_policy }
-import ./scenes { create_team, outcome, post_rename, put_and_scan, scanned, sign_up }
+import ./samples { example_json, filter_json, rule_json, short_table, waiver_json, with_policy }
+import ./scenes {
+  create_team, gap_count, outcome, post_rename, put_and_scan, scanned, sign_up, snapshot,
+}
 
 with scenarios
 
-// This has 5 entries and 2 gaps.
-fn five() -> Text {
-  filter_json("allow", [rule_json("x86_64", 59, 59, "deny")], short_table)
-}
-
-// This has 6 entries and 1 gap.
-fn six() -> Text {
+// README.md's first example with another rule, so it has 6 entries and 1 gap.
+fn larger_example() -> Text {
   rules = [rule_json("x86_64", 59, 59, "deny"), rule_json("i386", 11, 11, "deny")]
   filter_json("allow", rules, short_table)
-}
-
-// Submits a filter that has to be accepted, and returns its number of gaps.
-fn gaps_of(client: TestClient, path: Str, filter: Str) -> Int {
-  expect client.put(path, filter).status() == 202
-  scanned(client, path).int_at("result.gaps")
 }
 
 fn is_full(reply: Reply) -> Bool {
@@ -31,39 +22,37 @@ fn is_full(reply: Reply) -> Bool {
     and reply.body.trim() == `{"error":"server_full","message":"the server has no room for it"}`
 }
 
-// Returns the filter's summary, source and sheet.
-fn all_about(client: TestClient, path: Str) -> List<Text> {
-  ["", "/source", "/gaps.csv"].map(suffix => client.get("{path}{suffix}").body)
-}
-
 test "a full server takes replacements, and a refusal changes nothing" {
   scenarios.run(main.main, settings: ["MAX_ENTRIES=10"], () => {
     (ann, bo) = (sign_up("ann").client, sign_up("bo").client)
     (anns, bos) = ("{create_team(ann)}/filters", "{create_team(bo)}/filters")
-    expect gaps_of(ann, "{anns}/a", five()) == 2 and gaps_of(bo, "{bos}/b", five()) == 2
-    expect is_full(bo.put("{bos}/c", five())) and bo.get("{bos}/c").status() == 404
+    expect gap_count(put_and_scan(ann, "{anns}/a", example_json())) == 2
+    expect gap_count(put_and_scan(bo, "{bos}/b", example_json())) == 2
+    expect is_full(bo.put("{bos}/c", example_json())) and bo.get("{bos}/c").status() == 404
 
     first_scan = ann.get("{anns}/a").text_at("scan")
-    expect gaps_of(ann, "{anns}/a", five()) == 2
+    expect gap_count(put_and_scan(ann, "{anns}/a", example_json())) == 2
     expect ann.get("{anns}/a").text_at("scan") != first_scan
-    before = all_about(ann, "{anns}/a")
-    expect is_full(ann.put("{anns}/a", six())) and all_about(ann, "{anns}/a") == before
+    before = snapshot(ann, "{anns}/a")
+    expect is_full(ann.put("{anns}/a", larger_example())) and snapshot(ann, "{anns}/a") == before
 
     // Other refusals come first.
-    expect scenarios.anonymous().put("{anns}/d", five()).status() == 401
-    expect bo.put("{anns}/d", five()).status() == 404
+    expect scenarios.anonymous().put("{anns}/d", example_json()).status() == 401
+    expect bo.put("{anns}/d", example_json()).status() == 404
     expect ann.put("{anns}/d", filter_json("allow", [rule_json("i386", 0, 0, "kill")])).status()
       == 400
 
     expect bo.delete("/me").status() == 204
-    expect gaps_of(ann, "{anns}/a", six()) == 1 and is_full(ann.put("{anns}/d", five()))
+    expect gap_count(put_and_scan(ann, "{anns}/a", larger_example())) == 1
+    expect is_full(ann.put("{anns}/d", example_json()))
 
     // It's now above its capacity.
-    kept = all_about(ann, "{anns}/a")
+    kept = snapshot(ann, "{anns}/a")
     start(["MAX_ENTRIES=3"])
-    expect all_about(ann, "{anns}/a") == kept
-    expect gaps_of(ann, "{anns}/a", six()) == 1 and gaps_of(ann, "{anns}/a", five()) == 2
-    expect is_full(ann.put("{anns}/a", six())) and ann.delete("{anns}/a").status() == 204
+    expect snapshot(ann, "{anns}/a") == kept
+    expect gap_count(put_and_scan(ann, "{anns}/a", larger_example())) == 1
+    expect gap_count(put_and_scan(ann, "{anns}/a", example_json())) == 2
+    expect is_full(ann.put("{anns}/a", larger_example())) and ann.delete("{anns}/a").status() == 204
   })
 }
 
@@ -71,28 +60,32 @@ test "at its limit on filters, a server takes replacements and renames, but no n
   scenarios.run(main.main, settings: ["MAX_FILTERS=2"], () => {
     (ann, bo) = (sign_up("ann").client, sign_up("bo").client)
     (anns, bos) = ("{create_team(ann)}/filters", "{create_team(bo)}/filters")
-    expect gaps_of(ann, "{anns}/a", five()) == 2 and gaps_of(bo, "{bos}/b", five()) == 2
+    expect gap_count(put_and_scan(ann, "{anns}/a", example_json())) == 2
+    expect gap_count(put_and_scan(bo, "{bos}/b", example_json())) == 2
     before = stored_rows()
-    expect is_full(bo.put("{bos}/c", five())) and bo.get("{bos}/c").status() == 404
+    expect is_full(bo.put("{bos}/c", example_json())) and bo.get("{bos}/c").status() == 404
     expect stored_rows() == before
 
     // Other refusals come first.
-    expect scenarios.anonymous().put("{bos}/c", five()).status() == 401
-    expect bo.put("{anns}/c", five()).status() == 404
-    expect bo.put("{bos}/c", samples.example_json("kill")).status() == 400
+    expect scenarios.anonymous().put("{bos}/c", example_json()).status() == 401
+    expect bo.put("{anns}/c", example_json()).status() == 404
+    expect bo.put("{bos}/c", example_json("kill")).status() == 400
 
-    expect gaps_of(ann, "{anns}/a", six()) == 1
-      and post_rename(ann, "{anns}/a", "z").status() == 200
-    expect bo.delete("{bos}/b").status() == 204 and gaps_of(bo, "{bos}/c", five()) == 2
+    expect gap_count(put_and_scan(ann, "{anns}/a", larger_example())) == 1
+    expect post_rename(ann, "{anns}/a", "z").status() == 200
+    expect bo.delete("{bos}/b").status() == 204
+    expect gap_count(put_and_scan(bo, "{bos}/c", example_json())) == 2
 
     // It's now above its limit.
-    kept = (all_about(ann, "{anns}/z"), all_about(bo, "{bos}/c"))
+    kept = (snapshot(ann, "{anns}/z"), snapshot(bo, "{bos}/c"))
     start(["MAX_FILTERS=1"])
-    expect (all_about(ann, "{anns}/z"), all_about(bo, "{bos}/c")) == kept
+    expect (snapshot(ann, "{anns}/z"), snapshot(bo, "{bos}/c")) == kept
     expect post_rename(bo, "{bos}/c", "d").status() == 200
-    expect gaps_of(ann, "{anns}/z", five()) == 2 and is_full(ann.put("{anns}/y", five()))
-    expect bo.delete("/me").status() == 204 and is_full(ann.put("{anns}/y", five()))
-    expect ann.delete("{anns}/z").status() == 204 and gaps_of(ann, "{anns}/y", five()) == 2
+    expect gap_count(put_and_scan(ann, "{anns}/z", example_json())) == 2
+    expect is_full(ann.put("{anns}/y", example_json()))
+    expect bo.delete("/me").status() == 204 and is_full(ann.put("{anns}/y", example_json()))
+    expect ann.delete("{anns}/z").status() == 204
+    expect gap_count(put_and_scan(ann, "{anns}/y", example_json())) == 2
   })
 }
 
@@ -100,17 +93,17 @@ test "each of a policy's names and waivers is an entry" {
   scenarios.run(main.main, settings: ["MAX_ENTRIES=6"], () => {
     ann = sign_up("ann").client
     path = "{create_team(ann)}/filters/ci"
-    expect gaps_of(ann, path, with_policy(five(), ["execve"])) == 2
+    expect gap_count(put_and_scan(ann, path, with_policy(example_json(), ["execve"]))) == 2
 
-    before = all_about(ann, path)
+    before = snapshot(ann, path)
     waivers = [waiver_json("i386", 11, "=old loader"), waiver_json("x86_64", 59, "shell")]
-    expect is_full(ann.put(path, with_policy(five(), ["execve"], waivers)))
-    expect is_full(ann.put(path, with_policy(five(), ["execve"], waivers[..1])))
-    expect is_full(ann.put(path, with_policy(five(), ["execve", "read"])))
-    expect all_about(ann, path) == before
+    expect is_full(ann.put(path, with_policy(example_json(), ["execve"], waivers)))
+    expect is_full(ann.put(path, with_policy(example_json(), ["execve"], waivers[..1])))
+    expect is_full(ann.put(path, with_policy(example_json(), ["execve", "read"])))
+    expect snapshot(ann, path) == before
 
     start(["MAX_ENTRIES=8"])
-    expect gaps_of(ann, path, with_policy(five(), ["execve"], waivers)) == 2
+    expect gap_count(put_and_scan(ann, path, with_policy(example_json(), ["execve"], waivers))) == 2
   })
 }
 
@@ -134,7 +127,7 @@ test "when teams race for the last of the room, only one gets it" {
     clients = ["ann", "bo", "cy"].map(name => sign_up(name).client)
     teams = clients.map(client => create_team(client))
     statuses = simulate(only: [], () => {
-      tasks.map_index(3, i => clients[i].put("{teams[i]}/filters/ci", five()).status())
+      tasks.map_index(3, i => clients[i].put("{teams[i]}/filters/ci", example_json()).status())
     })
 
     expect statuses.sorted() == [202, 507, 507] and stored_rows("filters").size == 1
@@ -145,10 +138,10 @@ test "once an account's deletion is answered, its own teams' entries are free" {
   scenarios.run(main.main, settings: ["MAX_ENTRIES=5"], () => {
     (ann, bo) = (sign_up("ann").client, sign_up("bo").client)
     path = "{create_team(ann)}/filters/ci"
-    expect gaps_of(bo, "{create_team(bo)}/filters/ci", five()) == 2
+    expect gap_count(put_and_scan(bo, "{create_team(bo)}/filters/ci", example_json())) == 2
     simulate(only: [], () => {
       expect bo.delete("/me").status() == 204
-      expect ann.put(path, five()).status() == 202
+      expect ann.put(path, example_json()).status() == 202
     })
   })
 }
@@ -278,7 +271,7 @@ test "however fast filters come and go, their jobs don't pile up, and those that
         :put(by, name) | :put_and_delete(by, name) => {
           (client, path) = (people[Int(by)].client, "{teams[Int(by)]}/filters/{name}")
           for _ in 0..4 {
-            tasks.each_index(8, _ => expect client.put(path, five()).status() == 202)
+            tasks.each_index(8, _ => expect client.put(path, example_json()).status() == 202)
 
             // That's the server's places, the requests that were under way, and one for each team.
             expect stored_rows("kit_jobs").size <= 4 + 8 + 2
@@ -319,7 +312,7 @@ fn come_and_go(owner: TestClient, team: Str, prepare: fn(TestClient) -> TestClie
 
   key = scenes.create_key(prepare(owner), team)
   for client in [owner, key.client] {
-    expect gaps_of(prepare(client), "{team}/filters/a", five()) == 2
+    expect gap_count(put_and_scan(prepare(client), "{team}/filters/a", example_json())) == 2
     expect post_rename(prepare(client), "{team}/filters/a", "b").status() == 200
     expect prepare(client).delete("{team}/filters/b").status() == 204
   }
@@ -356,7 +349,7 @@ test "a request that's sent again with its idempotency key runs again" {
 
     expect ann.get("/teams").int_at("teams.size") == 3
 
-    (first, second) = (repeating.put(path, five()), repeating.put(path, five()))
+    (first, second) = (repeating.put(path, example_json()), repeating.put(path, example_json()))
     expect first.status() == 202 and second.status() == 202
     expect first.text_at("scan") != second.text_at("scan")
 

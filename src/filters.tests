@@ -68,10 +68,8 @@ test "a rule for a token that isn't declared is pointed out" {
 
 // A team's list has up to 100 summaries, and a script polls for one.
 test "a summary is short, however large its filter is" (shape: Shape, name: FilterName) {
-  filter = Frozen.of(shape.filter())
-  report = Frozen.of(scan.scan(filter))
-  submission = Submission { scan_id: "1", submitted_at: Moment.epoch(), filter, report }
-  expect json.encode(summarize(name, submission)).size <= 16_000
+  pending = Submission { ..samples.submission("1"), filter: Frozen.of(shape.filter()) }
+  expect json.encode(summarize(name, samples.with_report(pending))).size <= 16_000
 }
 
 test "a team's filters are deleted with it" {

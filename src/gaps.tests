@@ -3,7 +3,7 @@ import json
 import server/scenarios { Reply, kill, set_disk_fault, start, wait }
 import ./main
 import ./samples { filter_json, rule_json }
-import ./scenes { cells, create_team, post_rename, rows, scanned, sign_up }
+import ./scenes { cells, create_team, gap_count, post_rename, put_and_scan, rows, scanned, sign_up }
 
 with scenarios
 
@@ -14,8 +14,7 @@ test "a team downloads the gaps, fixes them, and scans again" {
     ann = sign_up("ann").client
     path = "{create_team(ann)}/filters/ci"
     rules = [rule_json("i386", 0, 20, "allow"), rule_json("x86_64", 59, 59, "deny")]
-    first_scan = ann.put(path, filter_json("allow", rules)).text_at("scan")
-    _ = scanned(ann, path)
+    first_scan = put_and_scan(ann, path, filter_json("allow", rules)).text_at("scan")
 
     sheet = ann.get("{path}/gaps.csv?scan={first_scan}")
     expect sheet.header("content-type") == "text/csv; charset=utf-8"
@@ -29,8 +28,7 @@ test "a team downloads the gaps, fixes them, and scans again" {
       rule_json("x86_64", 1_073_741_883, 1_073_741_883, "deny"),
       rule_json("i386", 11, 11, "deny"),
     ]
-    _ = ann.put(path, filter_json("allow", fixes[..] + rules))
-    _ = scanned(ann, path)
+    _ = put_and_scan(ann, path, filter_json("allow", fixes[..] + rules))
     expect rows(ann.get("{path}/gaps.csv")) == [header]
     expect ann.get("{path}/gaps.csv?scan={each(first_scan, "")}").text_at("error")
       == "scan_replaced"
@@ -47,8 +45,7 @@ test "the denied call can be one with bit 30 set, or one that the default denies
       rule_json("i386", 26, 26, "allow"),
     ]
 
-    _ = ann.put(path, filter_json("deny", rules))
-    expect scanned(ann, path).int_at("result.gaps") == 3
+    expect gap_count(put_and_scan(ann, path, filter_json("deny", rules))) == 3
     expect rows(ann.get("{path}/gaps.csv")) == [
       header,
       "read,x86_64,0,no,rules[0],x86_64,1073741824,yes,rules[1]",
@@ -66,8 +63,7 @@ test "a token or a routine stays in its own cell, whatever is in its name" {
     for name in names {
       (token, routine) = ("{name}{name}", json.quote(name))
       table = "\{{json.quote(token)}: \{\"alternate_abi\": true, \"routines\": [[7, {routine}]]}}"
-      _ = ann.put(path, filter_json("allow", [rule_json(token, 7, 7, "deny")], table))
-      _ = scanned(ann, path)
+      _ = put_and_scan(ann, path, filter_json("allow", [rule_json(token, 7, 7, "deny")], table))
       [_, row] = cells(ann.get("{path}/gaps.csv")) else panic("there should be one gap")
       expect row.map(cell => csv.unescape_formula(cell))
         == [name, token, "1073741831", "yes", "default", token, "7", "no", "rules[0]"]
@@ -79,8 +75,7 @@ test "there's no sheet while a scan is pending, even if an earlier one is done" 
   scenarios.run(main.main, () => {
     ann = sign_up("ann").client
     path = "{create_team(ann)}/filters/ci"
-    _ = ann.put(path, filter_json("deny", []))
-    _ = scanned(ann, path)
+    _ = put_and_scan(ann, path, filter_json("deny", []))
 
     set_disk_fault(:slow(2s))  // This holds up the report.
     _ = ann.put(path, filter_json("allow", [rule_json("x86_64", 59, 59, "deny")]))
@@ -94,8 +89,7 @@ test "a routine's name can't run as a formula, and a filter's can't break out of
     ann = sign_up("ann").client
     path = "{create_team(ann)}/filters/a%22%C3%A9%3Bb"
     table = `{"a": {"alternate_abi": true, "routines": [[0, "=1+1"]]}}`
-    _ = ann.put(path, filter_json("allow", [rule_json("a", 0, 0, "deny")], table))
-    _ = scanned(ann, path)
+    _ = put_and_scan(ann, path, filter_json("allow", [rule_json("a", 0, 0, "deny")], table))
     sheet = ann.get("{path}/gaps.csv")
     expect rows(sheet)[1].starts_with("'=1+1,")
     expect not sheet.header("content-disposition").contains("a\"")

@@ -1,7 +1,7 @@
 import server/scenarios { Checkpoint, as_user, checkpoint, send_sigterm, wait }
 import ./main
 import ./samples { filter_json, rule_json }
-import ./scenes { add_teammate, create_key, create_team, scanned, sign_up }
+import ./scenes { add_teammate, create_key, create_team, gap_count, scanned, sign_up }
 
 with scenarios
 
@@ -12,7 +12,7 @@ test "a build script submits a filter and downloads its gaps, until its key is r
     (key, path) = (create_key(ann, team), "{team}/filters/ci")
     filter = filter_json("allow", [rule_json("x86_64", 59, 59, "deny")])
     expect key.client.put(path, filter).status() == 202
-    expect scanned(ann, path).int_at("result.gaps") == 2
+    expect gap_count(scanned(ann, path)) == 2
     expect key.client.get("{path}/gaps.csv").contains("1073741883")
 
     expect ann.get("{team}/keys").text_at("keys.0.id") == key.id

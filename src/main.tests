@@ -18,8 +18,7 @@ fn set_up_customer(name: Str) -> Customer {
   rules = [rule_json("x86_64", 59, 59, "deny"), rule_json("{name}-token", 0, 9, "allow")]
   waivers = [waiver_json("i386", 11, "{name}-loader")]
   filter = with_policy(filter_json("allow", rules), ["execve"], waivers)
-  _ = founder.put("{team}/filters/{name}-sandbox", filter)
-  _ = scenes.scanned(founder, "{team}/filters/{name}-sandbox")
+  _ = scenes.put_and_scan(founder, "{team}/filters/{name}-sandbox", filter)
 
   // The tests need a rename that they can repeat, so this one leaves the name as it is.
   _ = scenes.post_rename(founder, "{team}/filters/{name}-sandbox", "{name}-sandbox")

@@ -1,7 +1,7 @@
 import server/scenarios { kill, start }
 import ./main
 import ./samples { example_json, filter_json, policy_json, waiver_json, with_policy }
-import ./scenes { create_team, scanned, sign_up }
+import ./scenes { create_team, put_and_scan, sign_up, snapshot }
 
 with scenarios
 
@@ -51,16 +51,14 @@ test "a malformed policy is refused, and the reply says where" {
   scenarios.run(main.main, settings: ["MAX_ENTRIES=6"], () => {
     ann = sign_up("ann").client
     path = "{create_team(ann)}/filters/ci"
-    expect ann.put(path, with_policy(example_json(), ["execve"])).status() == 202
-    _ = scanned(ann, path)
-    suffixes = ["", "/source", "/violations.csv"]
-    before = suffixes.map(suffix => ann.get("{path}{suffix}").body)
+    _ = put_and_scan(ann, path, with_policy(example_json(), ["execve"]))
+    before = snapshot(ann, path)
     for (policy, field) in cases {
       reply = ann.put(path, samples.with_policy_json(example_json(), policy))
       expect reply.status() == 400 and reply.text_at("field") == field
     }
 
-    expect suffixes.map(suffix => ann.get("{path}{suffix}").body) == before
+    expect snapshot(ann, path) == before
   })
 }
 

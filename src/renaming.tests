@@ -4,26 +4,16 @@ import server/scenarios {
 }
 import ./main
 import ./samples { example_json, example_with_policy }
-import ./scenes { create_key, create_team, outcome, post_rename, put_and_scan, scanned, sign_up }
+import ./scenes {
+  create_key, create_team, gap_count, outcome, post_rename, put_and_scan, scanned, sign_up,
+  snapshot,
+}
 
 with scenarios
-
-// The last three take `?scan=`.
-const routes: List<Text> = [
-  "source", "evaluate?token=i386&number=11", "repaired", "gaps.csv", "violations.csv",
-]
 
 fn names(client: TestClient, filters: Str) -> List<Text> {
   listed = client.get(filters)
   List.filled_by(Size(listed.int_at("filters.size")), i => listed.text_at("filters.{i}.name"))
-}
-
-// Returns what each route gives for the filter, apart from its summary.
-fn contents(client: TestClient, path: Str, scan_id: Str) -> List<(Int, Text)> {
-  (routes + routes[2..].map(route => "{route}?scan={scan_id}")).map(route => {
-    reply = client.get("{path}/{route}")
-    (reply.status(), reply.body)
-  })
 }
 
 test "a renamed filter differs only in its name, and its old name is free" {
@@ -34,33 +24,34 @@ test "a renamed filter differs only in its name, and its old name is free" {
     first = put_and_scan(ann, sandbox, example_with_policy())
     expect outcome(first) == (2, "fail", 1, 1, "[]")
     scan_id = first.text_at("scan")
-    before = contents(ann, sandbox, scan_id)
+    before = snapshot(ann, sandbox)
     expect before.all(((status, _)) => status == 200)
 
     summary = first.body.replace(`"name":"sandbox"`, `"name":"plugins"`)
+    after = [(200, summary)] + before[1..]
     renamed = post_rename(ann, sandbox, "plugins")
     expect renamed.status() == 200 and renamed.body == summary
 
     for _ in 0..2 {
-      expect ann.get(plugins).body == summary and contents(ann, plugins, scan_id) == before
+      expect snapshot(ann, plugins) == after
       for sheet in ["gaps.csv", "violations.csv"] {
         expect ann.get("{plugins}/{sheet}")
           .header("content-disposition")
           .contains("\"plugins-{sheet}\"")
       }
 
-      expect names(ann, filters) == ["plugins"] and ann.get(sandbox).status() == 404
-      expect contents(ann, sandbox, scan_id).all(((status, _)) => status == 404)
+      expect names(ann, filters) == ["plugins"]
+      expect scenes.paths_about(sandbox, scan_id).all(path => ann.get(path).status() == 404)
       kill()
       start([])
     }
 
     second = put_and_scan(ann, sandbox, example_json())
     expect second.text_at("scan") != scan_id
-    expect second.int_at("result.gaps") == 2 and not second.contains("verdict")
-    expect ann.get(plugins).body == summary and contents(ann, plugins, scan_id) == before
+    expect gap_count(second) == 2 and not second.contains("verdict")
+    expect snapshot(ann, plugins) == after
     expect ann.delete(sandbox).status() == 204
-    expect ann.get(plugins).body == summary and contents(ann, plugins, scan_id) == before
+    expect snapshot(ann, plugins) == after
   })
 }
 
@@ -154,7 +145,7 @@ test "a team at its quota can rename a filter, on a server that's above its capa
     ann = sign_up("ann").client
     filters = "{create_team(ann)}/filters"
     for i in 0..100 {
-      expect put_and_scan(ann, "{filters}/{i}", example_json()).int_at("result.gaps") == 2
+      expect gap_count(put_and_scan(ann, "{filters}/{i}", example_json())) == 2
     }
 
     start(["MAX_ENTRIES=10"])
@@ -214,7 +205,7 @@ test "a filter that's renamed while it's pending gets its own scan, even after a
     expect renamed.text_at("scan") == replies[0].text_at("scan")
     expect outcome(renamed) == (2, "fail", 1, 1, "[]")
     expect newcomer.text_at("scan") == replies[2].text_at("scan")
-    expect newcomer.int_at("result.gaps") == 0 and not newcomer.contains("verdict")
+    expect gap_count(newcomer) == 0 and not newcomer.contains("verdict")
   })
 }
 
@@ -255,8 +246,6 @@ test "whatever fails during a rename, the filter has just one name, and gets sca
     expect listed.size == 1 or (listed.is_empty() and sent.end is not :status(202))
     if renamed.end is :status(200) { expect listed == ["new"] }
     if renamed.end is :status(400..=499) { expect not listed.has("new") }
-    for name in listed {
-      expect scanned(ann, "{filters}/{name}").int_at("result.gaps") == 2
-    }
+    for name in listed { expect gap_count(scanned(ann, "{filters}/{name}")) == 2 }
   })
 }

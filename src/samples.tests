@@ -1,8 +1,10 @@
-// Filters that several files' tests use.
+// Filters and submissions that several files' tests use.
 import json
 import ./call_table { Architecture, CallNumber, Routine, Token }
 import ./filter { Filter, Rule }
 import ./policy { Policy, Waiver }
+import ./scan
+import ./state { Submission }
 
 pub const sample_table = `
   {
@@ -27,7 +29,8 @@ pub fn filter_json(default: Str, rules: [Text], table: Str = sample_table) -> Te
   "\{\"default\": \"{default}\", \"rules\": [{rules.join(", ")}], \"table\": {table}}"
 }
 
-// README.md's first example, with this action in its rule.
+// README.md's first example, with this action in its rule. It has 5 entries, and 2 gaps if the
+// rule denies.
 pub fn example_json(action: Str = "deny") -> Text {
   filter_json("allow", [rule_json("x86_64", 59, 59, action)], short_table)
 }
@@ -62,6 +65,16 @@ pub fn with_policy(filter: Str, block: [Text], waive: [Text] = []) -> Text {
 
 pub fn sample_filter(default: Str, rules: [Text], table: Str = sample_table) -> Filter {
   json.decode<Filter>(filter_json(default, rules, table))
+}
+
+// A submission that hasn't been scanned yet.
+pub fn submission(scan_id: Str, default: Str = "allow") -> Submission {
+  filter = Frozen.of(sample_filter(default, []))
+  Submission { scan_id, submitted_at: Moment.epoch(), filter }
+}
+
+pub fn with_report(pending: Submission) -> Submission {
+  Submission { ..pending, report: Frozen.of(scan.scan(pending.filter)) }
 }
 
 type NameSize = Int where 1 <= it <= 64

@@ -1,7 +1,7 @@
 import server/scenarios { Reply, TestClient, becomes_true, checkpoint, set_disk_fault, wait }
 import ./main
-import ./samples { filter_json, rule_json }
-import ./scenes { create_team, scanned, sign_up }
+import ./samples { filter_json, rule_json, submission }
+import ./scenes { create_team, gap_count, scanned, sign_up }
 
 with scenarios
 
@@ -20,7 +20,7 @@ test "a submitted filter is scanned in the background, and again once it's fixed
 
     fixed = ann.put(path, tight())
     expect fixed.text_at("status") == "pending" and not fixed.contains("result")
-    expect scanned(ann, path).int_at("result.gaps") == 0
+    expect gap_count(scanned(ann, path)) == 0
   })
 }
 
@@ -37,13 +37,8 @@ test "when submissions race, the report is that of the one that's kept" {
 
     kept = scanned(ann, path)
     winner = replies.find_where(reply => reply.text_at("scan") == kept.text_at("scan")) else -1
-    expect kept.int_at("result.gaps") == [2, 0, 2, 0][winner]
+    expect gap_count(kept) == [2, 0, 2, 0][winner]
   })
-}
-
-fn submission(scan_id: Str, default: Str) -> Submission {
-  filter = Frozen.of(samples.sample_filter(default, []))
-  Submission { scan_id, submitted_at: Moment.epoch(), filter }
 }
 
 test "a report that comes after its filter was replaced or deleted is dropped" {
@@ -98,7 +93,7 @@ test "whatever fails, a filter that was accepted gets scanned" {
 
     for i, reply in replies {
       if reply.end is :status(202) or ann.get("{filters}/{i}").status() == 200 {
-        expect scanned(ann, "{filters}/{i}").int_at("result.gaps") == 2
+        expect gap_count(scanned(ann, "{filters}/{i}")) == 2
       }
     }
   })
@@ -124,7 +119,7 @@ test "whatever fails, filters that share a job all get scanned" {
     for i, reply in replies {
       path = "{filters}/{max(i - 3, 0)}"
       if reply.end is :status(202) or ann.get(path).status() == 200 {
-        expect scanned(ann, path).int_at("result.gaps") == 2
+        expect gap_count(scanned(ann, path)) == 2
       }
     }
   })

@@ -44,10 +44,27 @@ pub fn post_rename(client: TestClient, path: Str, new_name: Str) -> Reply {
   client.post("{path}/rename", json.object().put("name", new_name).finish())
 }
 
+// Returns the path of each GET about the filter, with its summary first.
+pub fn paths_about(path: Str, scan_id: Str) -> List<Text> {
+  results: List<Text> = ["{path}/gaps.csv", "{path}/violations.csv", "{path}/repaired"]
+  others: List<Text> = [path, "{path}/source", "{path}/evaluate?token=i386&number=11"]
+  others + results + results.map(result => "{result}?scan={scan_id}")
+}
+
+// Returns the status and the body that each of those gets, for a filter that exists.
+pub fn snapshot(client: TestClient, path: Str) -> List<(Int, Text)> {
+  paths_about(path, client.get(path).text_at("scan")).map(asked => {
+    reply = client.get(asked)
+    (reply.status(), reply.body)
+  })
+}
+
+pub fn gap_count(summary: Reply) -> Int { summary.int_at("result.gaps") }
+
 // Returns a summary's number of gaps, and then its policy's result.
 pub fn outcome(summary: Reply) -> (Int, Text, Int, Int, Text) {
   (
-    summary.int_at("result.gaps"),
+    gap_count(summary),
     summary.text_at("result.policy.verdict"),
     summary.int_at("result.policy.unwaived"),
     summary.int_at("result.policy.waived"),

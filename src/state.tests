@@ -5,7 +5,7 @@ import sha256
 import ./capacity { Capacity }
 import ./filter { Rule }
 import ./policy { Policy, Waiver }
-import ./samples { Shape, sample_filter }
+import ./samples { Shape, sample_filter, submission, with_report }
 
 with settings.Given = settings.give(Capacity { max_filters: 1000, max_entries: 2_000_000 })
 
@@ -37,7 +37,7 @@ test "a row belongs to the team in its key" {
   expect not is_allowed("ann", state => state.teams.put("red", Private("blue", Team { name: "a" })))
   expect not is_allowed(
     "ann",
-    state => state.filters.put(("red", "a"), Private("blue", submission())),
+    state => state.filters.put(("red", "a"), Private("blue", submission("1"))),
   )
 }
 
@@ -105,14 +105,6 @@ fn add_invitations(edit state: State, count: Int) {
   }
 }
 
-fn submission(scan_id: Str = "1") -> Submission {
-  Submission {
-    scan_id,
-    submitted_at: Moment.epoch(),
-    filter: Frozen.of(sample_filter("allow", [])),
-  }
-}
-
 fn add_filters(edit state: State, count: Int) {
   for i in 0..count {
     state.filters.put(("red", "{i}"), Private("red", submission("{i}")))
@@ -144,8 +136,8 @@ fn may_replace(user_id: Str, was: Submission, now: Submission) -> Bool {
 }
 
 test "only a scan saves a report, and a filter that's replaced loses it" {
-  pending = submission()
-  done = Submission { ..pending, report: Frozen.of(scan.scan(pending.filter)) }
+  pending = submission("1")
+  done = with_report(pending)
   changed = Submission { ..done, filter: Frozen.of(sample_filter("deny", [])) }
   expect may_replace("", pending, done) and may_replace("ann", done, pending)
   expect not may_replace("ann", pending, done) and not may_replace("", done, pending)
@@ -154,10 +146,6 @@ test "only a scan saves a report, and a filter that's replaced loses it" {
     each("", "ann"),
     state => state.filters.put(("red", "ci"), Private("red", done)),
   )
-}
-
-fn with_report(pending: Submission) -> Submission {
-  Submission { ..pending, report: Frozen.of(scan.scan(pending.filter)) }
 }
 
 // Ann is in the team "blue" too. Red's filter "a" is scanned, and its "b" is pending.
@@ -257,7 +245,6 @@ fn memory_size<T: Owned>(value: T) -> Int { bytes.memory_size(value) else panic(
 // another copy of the filter's names, and 128 bytes for each entry.
 test "a scanned filter takes no more memory than its quota allows for" (shape: Shape) {
   filter = Frozen.of(Shape { ..shape, undeclared_tokens: 0 }.filter())
-  pending = Submission { ..submission(), filter }
-  done = Submission { ..pending, report: Frozen.of(scan.scan(filter)) }
-  expect memory_size(done) <= 2 * memory_size(pending) + 128 * filter.entry_count()
+  pending = Submission { ..submission("1"), filter }
+  expect memory_size(with_report(pending)) <= 2 * memory_size(pending) + 128 * filter.entry_count()
 }

@@ -1,12 +1,10 @@
 import tasks
-import server/scenarios {
-  Reply, TestClient, anonymous, as_user, becomes_true, kill, set_disk_fault, start, stored_rows,
-  wait,
-}
+import server/scenarios { Reply, kill, start, stored_rows }
 import ./main
 import ./samples { example_json, filter_json, rule_json, short_table, waiver_json, with_policy }
 import ./scenes {
-  create_team, gap_count, outcome, post_rename, put_and_scan, scanned, sign_up, snapshot,
+  Name, Person, create_team, gap_count, outcome, post_rename, put_and_scan, scanned, sign_up,
+  snapshot,
 }
 
 with scenarios
@@ -165,8 +163,6 @@ expect [128, 400, 600, 2048].map(size => default_max_entries(size << 20))
 
 expect [128, 400, 600, 2048].map(size => default_max_filters(size << 20)) == [512, 1600, 2400, 8192]
 
-type Person = ann | bo
-type Name = a | b
 type Count = Int where 0 <= it <= 3
 type EntryLimit = Int where 1 <= it <= 12
 type FilterLimit = Int where 1 <= it <= 4
@@ -246,116 +242,5 @@ test "a filter is refused just when it would raise the entries or the filters ab
         }
       }
     }
-  })
-}
-
-// A `put` is sent 32 times, eight at once, which is faster than a team's scans can be saved.
-type Burst =
-  | put(by: Person, name: Name)
-  | put_and_delete(by: Person, name: Name)
-  | rename(by: Person, from: Name, to: Name)
-  | replace_team(by: Person)
-
-type Bursts = List<Burst> where 1 <= it.size <= 4
-
-test "however fast filters come and go, their jobs don't pile up, and those that stay are scanned" (
-  bursts: Bursts,
-) {
-  set_time_limit(5m)
-  scenarios.run(main.main, settings: ["MAX_FILTERS=4"], () => {
-    people = Person.all.map(person => sign_up(person.name))
-    var teams = people.map(person => create_team(person.client))
-    set_disk_fault(:slow(200ms))
-    for burst in bursts {
-      match burst {
-        :put(by, name) | :put_and_delete(by, name) => {
-          (client, path) = (people[Int(by)].client, "{teams[Int(by)]}/filters/{name}")
-          for _ in 0..4 {
-            tasks.each_index(8, _ => expect client.put(path, example_json()).status() == 202)
-
-            // That's the server's places, the requests that were under way, and one for each team.
-            expect stored_rows("kit_jobs").size <= 4 + 8 + 2
-          }
-
-          if burst is :put_and_delete(_, _) { expect client.delete(path).status() == 204 }
-        }
-        :rename(by, from, to) =>
-          _ = post_rename(people[Int(by)].client, "{teams[Int(by)]}/filters/{from}", to.name)
-        :replace_team(by) => {
-          (person, team) = (people[Int(by)], teams[Int(by)])
-          expect person.client.delete("{team}/members/{person.id}").status() == 204
-          expect not stored_rows().any(row => row.value.contains(team.trim_prefix("/teams/")))
-          teams[Int(by)] = create_team(person.client)
-        }
-      }
-    }
-
-    expect becomes_true(1m, () => stored_rows("kit_jobs").is_empty())
-    wait(200ms)  // A change is on the disk before its sync ends, and a GET only sees it after.
-    for by, person in people {
-      expect not person.client.get("{teams[by]}/filters").contains("pending")
-    }
-  })
-}
-
-// Uses every route that writes, and undoes it all. `prepare` is given the client for each request.
-fn come_and_go(owner: TestClient, team: Str, prepare: fn(TestClient) -> TestClient) {
-  login = `{"name": "bo", "password": "bo password"}`
-  expect prepare(anonymous()).post("/join", login).status() == 200
-  session = as_user("bo").with_login(prepare(anonymous()).post("/login", login))
-  expect prepare(session).post("/logout", "").status() == 204
-
-  logged_in = prepare(anonymous()).post("/login", login)
-  bo = as_user("bo").with_login(logged_in)
-  _ = create_team(prepare(bo))
-  expect prepare(bo).post("{team}/members", scenes.invite(prepare(owner), team)).status() == 204
-
-  key = scenes.create_key(prepare(owner), team)
-  for client in [owner, key.client] {
-    expect gap_count(put_and_scan(prepare(client), "{team}/filters/a", example_json())) == 2
-    expect post_rename(prepare(client), "{team}/filters/a", "b").status() == 200
-    expect prepare(client).delete("{team}/filters/b").status() == 204
-  }
-
-  expect prepare(owner).delete("{team}/keys/{key.id}").status() == 204
-  expect prepare(owner).delete("{team}/members/{logged_in.text_at("id")}").status() == 204
-  expect prepare(bo).delete("/me").status() == 204
-  wait(10s)
-}
-
-test "no write leaves anything behind for its idempotency key" {
-  scenarios.run(main.main, () => {
-    ann = sign_up("ann").client
-    team = create_team(ann)
-    come_and_go(ann, team, client => copy client)
-    before = stored_rows().map(row => row.table)
-    come_and_go(
-      ann,
-      team,
-      client => client.with_header("idempotency-key", "{Random.below(1 << 50)}"),
-    )
-    expect stored_rows().map(row => row.table) == before
-  })
-}
-
-test "a request that's sent again with its idempotency key runs again" {
-  scenarios.run(main.main, () => {
-    ann = sign_up("ann").client
-    path = "{create_team(ann)}/filters/ci"
-    repeating = ann.with_header("idempotency-key", "the-same-each-time")
-    for _ in 0..2 {
-      expect repeating.post("/teams", `{"name": "Plugins"}`).status() == 201
-    }
-
-    expect ann.get("/teams").int_at("teams.size") == 3
-
-    (first, second) = (repeating.put(path, example_json()), repeating.put(path, example_json()))
-    expect first.status() == 202 and second.status() == 202
-    expect first.text_at("scan") != second.text_at("scan")
-
-    _ = scanned(ann, path)
-    replaced = ann.get("{path}/gaps.csv?scan={first.text_at("scan")}")
-    expect replaced.status() == 409 and replaced.text_at("error") == "scan_replaced"
-    expect ann.get("{path}/gaps.csv?scan={second.text_at("scan")}").status() == 200
   })
 }

@@ -1,7 +1,7 @@
-import server/scenarios { Reply, TestClient, becomes_true, checkpoint, set_disk_fault, wait }
+import server/scenarios { becomes_true, set_disk_fault, stored_rows, wait }
 import ./main
-import ./samples { filter_json, rule_json, submission }
-import ./scenes { create_team, gap_count, scanned, sign_up }
+import ./samples { example_json, filter_json, rule_json, submission }
+import ./scenes { Name, Person, create_team, gap_count, post_rename, scanned, sign_up }
 
 with scenarios
 
@@ -121,6 +121,55 @@ test "whatever fails, filters that share a job all get scanned" {
       if reply.end is :status(202) or ann.get(path).status() == 200 {
         expect gap_count(scanned(ann, path)) == 2
       }
+    }
+  })
+}
+
+// A `put` is sent 32 times, eight at once, which is faster than a team's scans can be saved.
+type Burst =
+  | put(by: Person, name: Name)
+  | put_and_delete(by: Person, name: Name)
+  | rename(by: Person, from: Name, to: Name)
+  | replace_team(by: Person)
+
+type Bursts = List<Burst> where 1 <= it.size <= 4
+
+test "however fast filters come and go, their jobs don't pile up, and those that stay are scanned" (
+  bursts: Bursts,
+) {
+  set_time_limit(5m)
+  scenarios.run(main.main, settings: ["MAX_FILTERS=4"], () => {
+    people = Person.all.map(person => sign_up(person.name))
+    var teams = people.map(person => create_team(person.client))
+    set_disk_fault(:slow(200ms))
+    for burst in bursts {
+      match burst {
+        :put(by, name) | :put_and_delete(by, name) => {
+          (client, path) = (people[Int(by)].client, "{teams[Int(by)]}/filters/{name}")
+          for _ in 0..4 {
+            tasks.each_index(8, _ => expect client.put(path, example_json()).status() == 202)
+
+            // That's the server's places, the requests that were under way, and one for each team.
+            expect stored_rows("kit_jobs").size <= 4 + 8 + 2
+          }
+
+          if burst is :put_and_delete(_, _) { expect client.delete(path).status() == 204 }
+        }
+        :rename(by, from, to) =>
+          _ = post_rename(people[Int(by)].client, "{teams[Int(by)]}/filters/{from}", to.name)
+        :replace_team(by) => {
+          (person, team) = (people[Int(by)], teams[Int(by)])
+          expect person.client.delete("{team}/members/{person.id}").status() == 204
+          expect not stored_rows().any(row => row.value.contains(team.trim_prefix("/teams/")))
+          teams[Int(by)] = create_team(person.client)
+        }
+      }
+    }
+
+    expect becomes_true(1m, () => stored_rows("kit_jobs").is_empty())
+    wait(200ms)  // A change is on the disk before its sync ends, and a GET only sees it after.
+    for by, person in people {
+      expect not person.client.get("{teams[by]}/filters").contains("pending")
     }
   })
 }

@@ -3,6 +3,10 @@ import csv
 import json
 import server/scenarios { Reply, TestClient, anonymous, as_user, becomes_true }
 
+// The people and the filters' names that generated steps choose from.
+pub type Person = ann | bo
+pub type Name = a | b
+
 // A member or a key.
 pub data Caller { id: Text, client: TestClient }
 

@@ -3,15 +3,14 @@
 import exec
 import tasks
 import web
-import ../test/steps { run_a_build, smallest_filter, submit }
+import ../test/filters { Architecture, filter_json, smallest_filter, table_of }
+import ../test/steps { run_a_build, submit }
 
 // It has one entry, and its scan tries 67 million calls.
 fn slow_filter() -> Text {
-  table = List.filled_by(32, i => {
-    "\"{i}\":\{\"alternate_abi\":true,\"routines\":[{if i == 0 { `[1048575,"a"]` } else { "" }}]}"
-  })
-
-  "\{\"default\":\"allow\",\"rules\":[],\"table\":\{{table.join(",")}}}"
+  var table = table_of(List.filled_by(32, i => "{i}"), [])
+  table["0"] = Architecture { routines: [(1_048_575, "a")] }
+  filter_json([], table)
 }
 
 fn keep_the_workers_busy(api: web.Client) {

@@ -2,6 +2,7 @@
 import exec
 import tasks
 import web
+import ./filters
 import ./steps { run_a_build, submit }
 
 // Bo's team is busy, and has 15 large filters.
@@ -13,7 +14,7 @@ pub fn start() -> exec.Child {
 
 pub fn Scene.new() -> Scene {
   (ann, bo) = (steps.sign_up("ann"), steps.sign_up("bo"))
-  (quiet, busy, wide) = (steps.create_team(ann), steps.create_team(bo), steps.wide_filter())
+  (quiet, busy, wide) = (steps.create_team(ann), steps.create_team(bo), filters.wide_filter())
   for i in 0..15 { submit(bo, busy, "{i}", wide) }
   steps.wait_for_scans(bo, busy)
   Scene { bo, busy, ann, quiet }

@@ -1,20 +1,17 @@
 // Sends the built server more small filters than its memory could hold, and then uses up its
 // entries too.
 import exec
-import json
 import tasks
 import web
+import ./filters { deny, filter_json, table_of }
 import ./steps { gap_counts, run_a_build, submit, submit_if_room }
 
 data Team { api: web.Client, id: Text }
 
 // It has 33 entries and 63 gaps, and is nearly all tokens, which aren't entries.
 fn filter_of_tokens() -> Text {
-  tokens = List.filled_by(32, i => json.quote(i.zero_pad(64)))
-  routines = "[0,\"{"r".repeat(64)}\"]"
-  table = tokens.map(token => "{token}:\{\"alternate_abi\":true,\"routines\":[{routines}]}")
-  rule = "\{\"token\":{tokens[0]},\"from\":0,\"to\":0,\"action\":\"deny\"}"
-  "\{\"default\":\"allow\",\"rules\":[{rule}],\"table\":\{{table.join(",")}}}"
+  tokens = List.filled_by(32, i => i.zero_pad(64))
+  filter_json([deny(tokens[0], 0, 0)], table_of(tokens, ["r".repeat(64)]))
 }
 
 fn start() -> exec.Child {
@@ -27,7 +24,7 @@ fn flood() {
     List.filled_by(20, _ => Team { api, id: steps.create_team(api) })
   })
 
-  (small, wide) = (filter_of_tokens(), steps.wide_filter())
+  (small, wide) = (filter_of_tokens(), filters.wide_filter())
   had_room = tasks.map_index(28_000, max_tasks: 32, i => {
     submit_if_room(teams[i % 280].api, teams[i % 280].id, "{i / 280}", small)
   })
@@ -50,7 +47,7 @@ fn main() {
   ann = steps.sign_up("ann")
   (builds, plugins) = (steps.create_team(ann), steps.create_team(ann))
   run_a_build(ann, builds)
-  submit(ann, plugins, "wide", steps.wide_filter())
+  submit(ann, plugins, "wide", filters.wide_filter())
   steps.wait_for_scans(ann, plugins)
 
   flood()

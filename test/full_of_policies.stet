@@ -1,24 +1,17 @@
 // Fills the built server with the costliest policies, and restarts it.
 import exec
-import json
 import tasks
 import web
+import ./filters { Policy, deny, filter_json, long_waiver, table_of }
 import ./steps { submit, submit_if_room, wait_for_scans }
 
 // It has 2,052 entries and 513 gaps. Half of the entries are waivers with the longest token and
 // reason, which cost more than names do. A routine can have two, so its list is half as long.
-fn costliest_policy() -> Text {
-  token = json.quote("t".repeat(64))
-  names = List.filled_by(513, i => json.quote("{i}".pad_start(64, 'r')))
-  routines = List.filled_by(513, i => "[{i},{names[i]}]").join(",")
-  waivers = List.filled_by(1025, i => {
-    "\{\"token\":{token},\"number\":{i / 2 + ((i % 2) << 30)},\"reason\":\"{"w".repeat(100)}\"}"
-  })
-
-  rule = "\{\"token\":{token},\"from\":0,\"to\":512,\"action\":\"deny\"}"
-  table = "\{{token}:\{\"alternate_abi\":true,\"routines\":[{routines}]}}"
-  policy = "\{\"block\":[{names.join(",")}],\"waive\":[{waivers.join(",")}]}"
-  "\{\"default\":\"allow\",\"rules\":[{rule}],\"table\":{table},\"policy\":{policy}}"
+fn policy_of_long_waivers() -> Text {
+  token = "t".repeat(64)
+  routines = List.filled_by(513, i => "{i}".pad_start(64, 'r'))
+  waive = List.filled_by(1025, i => long_waiver(token, i / 2 + ((i % 2) << 30)))
+  filter_json([deny(token, 0, 512)], table_of([token], routines), Policy { block: routines, waive })
 }
 
 fn start() -> exec.Child {
@@ -37,10 +30,10 @@ fn main() {
   var server = start()
   (ann, bo) = (steps.sign_up("ann"), steps.sign_up("bo"))
   (quiet, busy) = (steps.create_team(ann), List.filled_by(6, _ => steps.create_team(bo)))
-  large = steps.largest_policy()
+  large = filters.largest_policy()
   submit(ann, quiet, "large", large)
 
-  filter = costliest_policy()
+  filter = policy_of_long_waivers()
   had_room =
     tasks.map_index(600, max_tasks: 64, i => submit_if_room(bo, busy[i % 6], "{i}", filter))
   kept = had_room.count(it => it)

@@ -1,8 +1,8 @@
 // Sends the built server more filters than its memory could hold, all inside the teams' quotas.
 import exec
-import json
 import tasks
 import web
+import ./filters { deny, filter_json, long_tokens, numbered, table_of }
 import ./steps { gap_counts, run_a_build, stop, submit_if_room }
 
 // Enough to fill the memory for bodies twice over, but few enough that none waits 30 s for its turn
@@ -12,22 +12,16 @@ const uploaders = 64
 // It has 16,416 entries and 16,400 gaps. Each routine has a long name of its own, which the report
 // keeps too, and each list is just too long for a power of two, so it has the most spare room.
 fn costliest_filter() -> Text {
-  tokens = List.filled_by(16, i => json.quote("{i}".pad_start(64, 't')))
-  rules = tokens.map(token => "\{\"token\":{token},\"from\":0,\"to\":1024,\"action\":\"deny\"}")
-  table = List.filled_by(16, at => {
-    routines = List.filled_by(1025, i => "[{i},{json.quote("{at}-{i}".pad_start(64, 'r'))}]")
-    "{tokens[at]}:\{\"alternate_abi\":true,\"routines\":[{routines.join(",")}]}"
-  })
+  tokens = long_tokens(16)
+  table = Map.of_pairs(List.filled_by(16, at => {
+    (tokens[at], numbered(List.filled_by(1025, i => "{at}-{i}".pad_start(64, 'r'))))
+  }))
 
-  "\{\"default\":\"allow\",\"rules\":[{rules.join(",")}],\"table\":\{{table.join(",")}}}"
+  filter_json(tokens.map(token => deny(token, 0, 1024)), table)
 }
 
 // It has no entries, and takes the most memory that such a filter can.
-fn costliest_empty_filter() -> Text {
-  tokens = List.filled_by(32, i => json.quote("{i}".pad_start(64, 't')))
-  table = tokens.map(token => "{token}:\{\"alternate_abi\":true,\"routines\":[]}")
-  "\{\"default\":\"allow\",\"rules\":[],\"table\":\{{table.join(",")}}}"
-}
+fn costliest_empty_filter() -> Text { filter_json([], table_of(long_tokens(32), [])) }
 
 // Sends such filters, under the longest names, until the server has no place for another.
 fn take_every_place() {
@@ -61,7 +55,7 @@ fn flood_one_at_a_time() {
   (quiet, busy) = (steps.create_team(ann), List.filled_by(4, _ => steps.create_team(bo)))
   run_a_build(ann, quiet)
 
-  filter = steps.filter_of_gaps()
+  filter = filters.filter_of_gaps()
   accepted =
     List.filled_by(60, i => submit_if_room(bo, busy[i / 15], "{i}", filter)).count(it => it)
   if accepted < 15 { panic("there wasn't room for one team's quota") }
@@ -112,7 +106,7 @@ fn flood_all_at_once() {
     _ = bo.request("/teams/{busy[i % 4]}/filters/{i}", web.Request { method: "DELETE" })
   }
 
-  large = steps.filter_of_gaps()
+  large = filters.filter_of_gaps()
   if tasks.map_index(60, _ => submit_if_room(ann, quiet, "large", large)).has(false) {
     panic("deleting filters didn't make room")
   }

@@ -1,17 +1,12 @@
 // Fills a team up to its quotas in the built server, which has real limits on time and memory.
 import exec
-import json
-import ./steps { filter_of_gaps, submit, wait_for_scans }
+import ./filters { deny, filter_json, filter_of_gaps, table_of }
+import ./steps { submit, wait_for_scans }
 
 // Each rule names another token that isn't declared, and JSON takes six bytes for most of theirs.
 fn filter_of_undeclared_tokens() -> Text {
-  rules = List.filled_by(4096, i => {
-    token = json.quote("{i}".pad_start(64, '\u{1}'))
-    "\{\"token\":{token},\"from\":0,\"to\":0,\"action\":\"deny\"}"
-  })
-
-  table = `{"a":{"alternate_abi":true,"routines":[]}}`
-  "\{\"default\":\"allow\",\"rules\":[{rules.join(",")}],\"table\":{table}}"
+  rules = List.filled_by(4096, i => deny("{i}".pad_start(64, '\u{1}'), 0, 0))
+  filter_json(rules, table_of(["a"], []))
 }
 
 fn list_the_most_filters() {

@@ -1,41 +1,31 @@
 // Runs the largest filter through the built server, for what a simulation can't show: real time and
 // memory limits, and a real kill in the middle of a scan.
 import exec
-import json
 import tasks
 import web
-import ./steps { Counts, PolicyResult, ScanResult, smallest_filter, submit, wait_for_scans }
+import ./filters { Architecture, deny, filter_json, long_tokens, smallest_filter }
+import ./steps { Counts, PolicyResult, ScanResult, submit, wait_for_scans }
 
 const token_count = 32
 const routines_per_token = 2048
 const backlog = 8
 
-fn token(index: Int) -> Text { "{index}".pad_start(64, 't') }
-
 // Every call reaches one routine, and the rules deny just two calls that reach it, so this has
 // nearly as many gaps as a filter can. The rules also split one token's numbers into 8,192 runs.
 fn largest_filter() -> Text {
+  tokens = long_tokens(token_count)
   rules = List.filled_by(4096, i => {
     number = if i == 0 { 511 } else if i == 1 { 1023 } else { i * 256 }
-    json.object()
-      .put("token", token(0))
-      .put("from", number)
-      .put("to", number)
-      .put("action", "deny")
-      .finish()
+    deny(tokens[0], number, number)
   })
 
-  routines = List.filled_by(routines_per_token, i => "[{i * 512 + 511},\"a_routine\"]").join(",")
-  table = List.filled_by(token_count, i => {
-    "\"{token(i)}\":\{\"alternate_abi\":true,\"routines\":[{routines}]}"
-  })
-
-  "\{\"default\":\"allow\",\"rules\":[{rules.join(",")}],\"table\":\{{table.join(",")}}}"
+  routines = List.filled_by(routines_per_token, i => (i * 512 + 511, Text("a_routine")))
+  filter_json(rules, Map.of(tokens, token => (token, Architecture { routines })))
 }
 
 fn repair_the_largest_policy(api: web.Client) {
   team = steps.create_team(api)
-  submit(api, team, "ci", steps.largest_policy())
+  submit(api, team, "ci", filters.largest_policy())
   if policy_result(api, team) != PolicyResult { verdict: "fail", unwaived: 129_024, waived: 2048 } {
     panic("the verdict is wrong")
   }

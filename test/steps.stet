@@ -4,55 +4,7 @@ import json { Json }
 import settings
 import tasks
 import web
-
-pub const smallest_filter =
-  `{"default":"deny","rules":[],"table":{"a":{"alternate_abi":true,"routines":[]}}}`
-
-// The example in README.md.
-pub const small_filter = `
-  {
-    "default": "allow",
-    "rules": [{"token": "x86_64", "from": 59, "to": 59, "action": "deny"}],
-    "table": {
-      "x86_64": {"alternate_abi": true, "routines": [[0, "read"], [59, "execve"]]},
-      "i386": {"alternate_abi": false, "routines": [[3, "read"], [11, "execve"]]}
-    }
-  }
-  `
-
-// It's 1.9 MB long, with 65,537 entries and 129,024 gaps. A sheet doubles each quote in its tokens,
-// so its gaps.csv is 42 MB.
-pub fn wide_filter() -> Text {
-  tokens = List.filled_by(32, i => json.quote(`"`.repeat(62) + i.zero_pad(2)))
-  routines = List.filled_by(2048, i => "[{i},\"{"r".repeat(20)}\"]").join(",")
-  table = tokens.map(token => "{token}:\{\"alternate_abi\":true,\"routines\":[{routines}]}")
-  rule = "\{\"token\":{tokens[0]},\"from\":0,\"to\":2047,\"action\":\"deny\"}"
-  "\{\"default\":\"allow\",\"rules\":[{rule}],\"table\":\{{table.join(",")}}}"
-}
-
-// It's 0.7 MB long and has 131,071 gaps, each of which names two tokens of 64 bytes.
-pub fn filter_of_gaps() -> Text {
-  tokens = List.filled_by(32, i => json.quote("{i}".pad_start(64, 't')))
-  routines = List.filled_by(2048, i => "[{i},\"a\"]").join(",")
-  table = tokens.map(token => "{token}:\{\"alternate_abi\":true,\"routines\":[{routines}]}")
-  rule = "\{\"token\":{tokens[0]},\"from\":0,\"to\":0,\"action\":\"deny\"}"
-  "\{\"default\":\"allow\",\"rules\":[{rule}],\"table\":\{{table.join(",")}}}"
-}
-
-// It has the most violations, names and waivers that a filter can, and 69,632 entries. Each token
-// lists the same 2,048 routines, and the first token's plain numbers are waived.
-pub fn largest_policy() -> Text {
-  tokens = List.filled_by(32, i => json.quote("{i}".pad_start(64, 't')))
-  names = List.filled_by(2048, i => "\"routine_{i}\"")
-  routines = List.filled_by(2048, i => "[{i},{names[i]}]").join(",")
-  table = tokens.map(token => "{token}:\{\"alternate_abi\":true,\"routines\":[{routines}]}")
-  waivers = List.filled_by(2048, i => {
-    "\{\"token\":{tokens[0]},\"number\":{i},\"reason\":\"{"w".repeat(100)}\"}"
-  })
-
-  policy = "\{\"block\":[{names.join(",")}],\"waive\":[{waivers.join(",")}]}"
-  "\{\"default\":\"allow\",\"rules\":[],\"table\":\{{table.join(",")}},\"policy\":{policy}}"
-}
+import ./filters { small_filter }
 
 data Joined is Json { token: Text }
 data Key is Json { key: Text }

@@ -1,5 +1,6 @@
 // Floods the built server with each kind of download, at its costliest. It can take over a minute,
 // so the gate doesn't run it. README.md says how to.
+import ../test/built_server { Server }
 import ../test/download_steps { Scene }
 import ../test/filters { Policy, Rule, filter_json, table_of, tokens_of_quotes }
 import ../test/steps
@@ -17,7 +18,7 @@ fn policy_of_slow_violations() -> Text {
 }
 
 fn main() {
-  server = download_steps.start()
+  server = Server(memory: "600M")
   scene = Scene()
   for _ in 0..3 { scene.flood(15, "gaps.csv", 129_024 + 1) }
 
@@ -26,5 +27,5 @@ fn main() {
   scene.flood(1, "violations.csv", 131_072 + 1)
   scene.flood(1, "repaired", 1)
   scene.flood(1, "source", 1)
-  steps.stop(server)
+  server.stop()
 }

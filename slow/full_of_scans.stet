@@ -1,8 +1,8 @@
 // Replaces a few small filters far faster than the built server can get to their scans. It can take
 // over a minute, so the gate doesn't run it. README.md says how to.
-import exec
 import tasks
 import web
+import ../test/built_server { Server }
 import ../test/filters { Architecture, filter_json, smallest_filter, table_of }
 import ../test/steps { run_a_build, submit }
 
@@ -30,12 +30,12 @@ fn flood(api: web.Client) {
   for _ in 0..20 {
     team = steps.create_team(api)
     for _ in 0..500 { submit(api, team, "ci", smallest_filter) }
-    _ = api.request("/teams/{team}/filters/ci", web.Request { method: "DELETE" })
+    steps.delete(api, team, "ci")
   }
 }
 
 fn main() {
-  server = steps.start([exec.EnvVar { name: "STET_MEMORY", value: "48M" }])
+  server = Server(memory: "48M")
   (ann, bo) = (steps.sign_up("ann"), steps.sign_up("bo"))
   (team, others) = (steps.create_team(ann), List.filled_by(20, i => steps.sign_up("cy-{i}")))
   run_a_build(ann, team)
@@ -50,5 +50,5 @@ fn main() {
     },
   )
 
-  steps.stop(server)
+  server.stop()
 }

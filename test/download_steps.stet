@@ -1,5 +1,4 @@
 // Steps for the scripts that ask for many downloads at once.
-import exec
 import tasks
 import web
 import ./filters
@@ -7,10 +6,6 @@ import ./steps { run_a_build, submit }
 
 // Bo's team is busy, and has 15 large filters.
 pub type Scene { pub bo: web.Client, pub busy: Text, ann: web.Client, quiet: Text }
-
-pub fn start() -> exec.Child {
-  steps.start([exec.EnvVar { name: "STET_MEMORY", value: "600M" }])
-}
 
 pub fn Scene.new() -> Scene {
   (ann, bo) = (steps.sign_up("ann"), steps.sign_up("bo"))

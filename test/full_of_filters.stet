@@ -1,8 +1,8 @@
 // Sends the built server more small filters than its memory could hold, and then uses up its
 // entries too.
-import exec
 import tasks
 import web
+import ./built_server { Server }
 import ./filters { deny, filter_json, table_of }
 import ./steps { gap_counts, run_a_build, submit, submit_if_room }
 
@@ -12,10 +12,6 @@ data Team { api: web.Client, id: Text }
 fn filter_of_tokens() -> Text {
   tokens = List.filled_by(32, i => i.zero_pad(64))
   filter_json([deny(tokens[0], 0, 0)], table_of(tokens, ["r".repeat(64)]))
-}
-
-fn start() -> exec.Child {
-  steps.start([exec.EnvVar { name: "STET_MEMORY", value: "600M" }])
 }
 
 // Fourteen accounts send 100 filters to each of their 20 teams.
@@ -43,7 +39,7 @@ fn flood() {
 }
 
 fn main() {
-  var server = start()
+  var server = Server(memory: "600M")
   ann = steps.sign_up("ann")
   (builds, plugins) = (steps.create_team(ann), steps.create_team(ann))
   run_a_build(ann, builds)
@@ -56,8 +52,7 @@ fn main() {
   sheet = ann.request("/teams/{plugins}/filters/kept/gaps.csv", web.Request { max_body: 64 << 20 })
   if sheet.text().lines().size != 129_024 + 1 { panic("the sheet lacks some gaps") }
 
-  steps.stop(server)
-  server = start()
+  server.restart()
   run_a_build(steps.log_in("ann"), builds)
-  steps.stop(server)
+  server.stop()
 }

@@ -1,7 +1,7 @@
 // Fills the built server with the costliest policies, and restarts it.
-import exec
 import tasks
 import web
+import ./built_server { Server }
 import ./filters { Policy, deny, filter_json, long_waiver, table_of }
 import ./steps { submit, submit_if_room, wait_for_scans }
 
@@ -14,10 +14,6 @@ fn policy_of_long_waivers() -> Text {
   filter_json([deny(token, 0, 512)], table_of([token], routines), Policy { block: routines, waive })
 }
 
-fn start() -> exec.Child {
-  steps.start([exec.EnvVar { name: "STET_MEMORY", value: "600M" }])
-}
-
 // Waits for the teams' scans, and returns each filter's number of unwaived violations.
 fn unwaived_counts(api: web.Client, teams: [Text]) -> List<Int> {
   teams.flat_map(team => {
@@ -27,7 +23,7 @@ fn unwaived_counts(api: web.Client, teams: [Text]) -> List<Int> {
 }
 
 fn main() {
-  var server = start()
+  var server = Server(memory: "600M")
   (ann, bo) = (steps.sign_up("ann"), steps.sign_up("bo"))
   (quiet, busy) = (steps.create_team(ann), List.filled_by(6, _ => steps.create_team(bo)))
   large = filters.largest_policy()
@@ -41,9 +37,8 @@ fn main() {
   if unwaived_counts(bo, busy) != List.filled(kept, 1) { panic("a verdict is wrong") }
 
   // What it reads back has to leave room for the largest scan too.
-  if exec.stop(server, :term, 30s) is not :exited(0) { panic("the server didn't stop cleanly") }
-  server = start()
+  server.restart()
   submit(ann, quiet, "large", large)
   if unwaived_counts(ann, [quiet]) != [129_024] { panic("a verdict is wrong") }
-  if exec.stop(server, :term, 30s) is not :exited(0) { panic("the server didn't stop cleanly") }
+  server.stop()
 }

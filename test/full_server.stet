@@ -1,9 +1,8 @@
 // Sends the built server more filters than its memory could hold, all inside the teams' quotas.
-import exec
 import tasks
-import web
+import ./built_server { Server }
 import ./filters { deny, filter_json, long_tokens, numbered, table_of }
-import ./steps { gap_counts, run_a_build, stop, submit_if_room }
+import ./steps { gap_counts, run_a_build, submit_if_room }
 
 // Enough to fill the memory for bodies twice over, but few enough that none waits 30 s for its turn
 // on a slow machine.
@@ -42,15 +41,8 @@ fn take_every_place() {
   panic("the places didn't run out")
 }
 
-fn start(folder: Literal) -> exec.Child {
-  steps.start([
-    exec.EnvVar { name: "STET_MEMORY", value: "600M" },
-    exec.EnvVar { name: "DATA", value: "{folder}" },
-  ])
-}
-
 fn flood_one_at_a_time() {
-  var server = start("one")
+  var server = Server(memory: "600M", folder: "one")
   (ann, bo) = (steps.sign_up("ann"), steps.sign_up("bo"))
   (quiet, busy) = (steps.create_team(ann), List.filled_by(4, _ => steps.create_team(bo)))
   run_a_build(ann, quiet)
@@ -62,14 +54,13 @@ fn flood_one_at_a_time() {
   if gap_counts(bo, busy) != List.filled(accepted, 131_071) { panic("a report is wrong") }
   run_a_build(ann, quiet)
 
-  stop(server)
-  server = start("one")
+  server.restart()
   if busy.any(team => steps.count_pending(bo, team) > 0) { panic("a report was lost") }
-  stop(server)
+  server.stop()
 }
 
 fn flood_all_at_once() {
-  var server = start("all")
+  var server = Server(memory: "600M", folder: "all")
   (ann, bo) = (steps.sign_up("ann"), steps.sign_up("bo"))
   (quiet, busy) = (steps.create_team(ann), List.filled_by(4, _ => steps.create_team(bo)))
   run_a_build(ann, quiet)
@@ -100,11 +91,8 @@ fn flood_all_at_once() {
   run_a_build(ann, quiet)
 
   // What it reads back has to leave room for the largest scans too.
-  stop(server)
-  server = start("all")
-  for i in kept[..4] {
-    _ = bo.request("/teams/{busy[i % 4]}/filters/{i}", web.Request { method: "DELETE" })
-  }
+  server.restart()
+  for i in kept[..4] { steps.delete(bo, busy[i % 4], "{i}") }
 
   large = filters.filter_of_gaps()
   if tasks.map_index(60, _ => submit_if_room(ann, quiet, "large", large)).has(false) {
@@ -112,7 +100,7 @@ fn flood_all_at_once() {
   }
 
   if gap_counts(ann, [quiet]) != [2, 131_071] { panic("a report is wrong") }
-  stop(server)
+  server.stop()
 }
 
 fn main() {

@@ -1,5 +1,5 @@
 // Fills a team up to its quotas in the built server, which has real limits on time and memory.
-import exec
+import ./built_server { Server }
 import ./filters { deny, filter_json, filter_of_gaps, table_of }
 import ./steps { submit, wait_for_scans }
 
@@ -29,12 +29,8 @@ fn leave_room_for_a_neighbor() {
 
 fn main() {
   // The default capacity allows for costlier filters than these, so it wouldn't hold them all.
-  server = steps.start([
-    exec.EnvVar { name: "STET_MEMORY", value: "600M" },
-    exec.EnvVar { name: "MAX_ENTRIES", value: "1500000" },
-  ])
-
+  server = Server(memory: "600M", max_entries: "1500000")
   list_the_most_filters()
   leave_room_for_a_neighbor()
-  if exec.stop(server, :term, 30s) is not :exited(0) { panic("the server didn't stop cleanly") }
+  server.stop()
 }

@@ -1,12 +1,8 @@
 // Sends the built server more idempotency keys than its memory could hold replies for.
-import exec
 import tasks
 import web
+import ./built_server { Server }
 import ./steps { run_a_build }
-
-fn start() -> exec.Child {
-  steps.start([exec.EnvVar { name: "STET_MEMORY", value: "48M" }])
-}
 
 // Renames the team's filter to its own name 100,000 times, with this many of the team's API keys.
 fn flood(api: web.Client, key_count: Size) {
@@ -23,7 +19,7 @@ fn flood(api: web.Client, key_count: Size) {
 }
 
 fn main() {
-  var server = start()
+  var server = Server(memory: "48M")
   (ann, bo) = (steps.sign_up("ann"), steps.sign_up("bo"))
   team = steps.create_team(ann)
   run_a_build(ann, team)
@@ -31,10 +27,9 @@ fn main() {
     flood(bo, key_count)
     run_a_build(ann, team)
 
-    steps.stop(server)
-    server = start()
+    server.restart()
     run_a_build(ann, team)
   }
 
-  steps.stop(server)
+  server.stop()
 }

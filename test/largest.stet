@@ -1,8 +1,8 @@
 // Runs the largest filter through the built server, for what a simulation can't show: real time and
 // memory limits, and a real kill in the middle of a scan.
-import exec
 import tasks
 import web
+import ./built_server { Server }
 import ./filters { Architecture, deny, filter_json, long_tokens, smallest_filter }
 import ./steps { Counts, PolicyResult, ScanResult, submit, wait_for_scans }
 
@@ -46,7 +46,7 @@ fn policy_result(api: web.Client, team: Str) -> PolicyResult? {
 }
 
 fn main() {
-  var server = steps.start()
+  var server = Server()
   api = steps.sign_up("ann")
   (busy, quiet) = (steps.create_team(api), steps.create_team(api))
 
@@ -57,8 +57,7 @@ fn main() {
   if steps.count_pending(api, busy) == 0 { panic("one team waited for all of another's scans") }
   for i in 0..backlog { steps.rename(api, busy, "{i}", "renamed-{i}") }
 
-  _ = exec.stop(server, :kill, 0s)
-  server = steps.start()
+  server.kill_and_restart()
   wait_for_scans(api, busy)
   steps.rename(api, busy, "renamed-0", "0")
 
@@ -78,5 +77,5 @@ fn main() {
   }
 
   repair_the_largest_policy(api)
-  if exec.stop(server, :term, 30s) is not :exited(0) { panic("the server didn't stop cleanly") }
+  server.stop()
 }

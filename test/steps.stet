@@ -1,5 +1,4 @@
-// Steps that the scripts share.
-import exec
+// Requests that the scripts share.
 import json { Json }
 import settings
 import tasks
@@ -15,24 +14,6 @@ pub data PolicyResult { verdict: Text, unwaived: Int, waived: Int }
 pub data ScanResult { gaps: Int, calls: Counts, policy: PolicyResult? = none }
 pub data Summary is Json { result: ScanResult? }
 data Summaries is Json { filters: List<Summary> }
-
-pub fn start(variables: List<exec.EnvVar> = []) -> exec.Child {
-  program = settings.program("PROGRAM") else panic("PROGRAM isn't set")
-  options = exec.Start {
-    output: :pipe,
-    error: :inherit,
-    settings: variables,
-    overrides: exec.any_environment(),
-  }
-
-  :started(server) = exec.start(program, options) else panic("the server didn't start")
-  if Exec.stream(server, :output)?.next() is none { panic("the server didn't start") }
-  server
-}
-
-pub fn stop(take server: exec.Child) {
-  if exec.stop(server, :term, 30s) is not :exited(0) { panic("the server didn't stop cleanly") }
-}
 
 pub fn sign_up(name: Str) -> web.Client { enter("/join", name) }
 
@@ -85,6 +66,10 @@ pub fn submit_if_room(api: web.Client, team: Str, name: Str, filter: Str) -> Boo
 pub fn rename(api: web.Client, team: Str, name: Str, new_name: Str) {
   body = json.object().put("name", new_name).finish()
   _ = api.post_json<Summary>("/teams/{team}/filters/{name}/rename", body)
+}
+
+pub fn delete(api: web.Client, team: Str, name: Str) {
+  _ = api.request("/teams/{team}/filters/{name}", web.Request { method: "DELETE" })
 }
 
 pub fn summaries(api: web.Client, team: Str) -> List<Summary> {

@@ -1,5 +1,6 @@
 // Sends the built server more filters than its memory could hold, all inside the teams' quotas.
 import tasks
+import web
 import ./built_server { Server }
 import ./filters { deny, filter_json, long_tokens, numbered, table_of }
 import ./steps { gap_counts, run_a_build, submit_if_room }
@@ -41,11 +42,19 @@ fn take_every_place() {
   panic("the places didn't run out")
 }
 
-fn flood_one_at_a_time() {
-  var server = Server(memory: "600M", folder: "one")
+// Ann's team is quiet, and has one small filter. Bo's four are busy.
+data Scene { ann: web.Client, quiet: Text, bo: web.Client, busy: List<Text> }
+
+fn Scene.new() -> Scene {
   (ann, bo) = (steps.sign_up("ann"), steps.sign_up("bo"))
   (quiet, busy) = (steps.create_team(ann), List.filled_by(4, _ => steps.create_team(bo)))
   run_a_build(ann, quiet)
+  Scene { ann, quiet, bo, busy }
+}
+
+fn flood_one_at_a_time() {
+  var server = Server(memory: "600M", folder: "one")
+  Scene { ann, quiet, bo, busy } = Scene()
 
   filter = filters.filter_of_gaps()
   accepted =
@@ -61,46 +70,71 @@ fn flood_one_at_a_time() {
 
 fn flood_all_at_once() {
   var server = Server(memory: "600M", folder: "all")
-  (ann, bo) = (steps.sign_up("ann"), steps.sign_up("bo"))
-  (quiet, busy) = (steps.create_team(ann), List.filled_by(4, _ => steps.create_team(bo)))
-  run_a_build(ann, quiet)
-
-  filter = costliest_filter()
-  had_room =
-    tasks.map_index(160, max_tasks: uploaders, i => submit_if_room(bo, busy[i % 4], "{i}", filter))
-  kept = List.filled_by(160, i => i).filter(i => had_room[i])
-  if kept.size != 61 { panic("the server took {kept.size} filters") }
-  if gap_counts(bo, busy) != List.filled(61, 16_400) { panic("a report is wrong") }
-
+  scene = Scene()
+  kept = scene.take_every_entry()
   take_every_place()
-  replaced = tasks.map(
-    kept + kept + kept,
-    max_tasks: uploaders,
-    i => submit_if_room(bo, busy[i % 4], "{i}", filter),
-  )
-  if replaced.has(false) { panic("a replacement was refused") }
-  if gap_counts(bo, busy) != List.filled(61, 16_400) { panic("a report is wrong") }
-
-  tasks.each_index(kept.size, max_tasks: uploaders, at => {
-    (team, name) = (busy[kept[at] % 4], "{kept[at]}")
-    steps.rename(bo, team, name, "renamed-{name}")
-    steps.rename(bo, team, "renamed-{name}", name)
-  })
-
-  if gap_counts(bo, busy) != List.filled(61, 16_400) { panic("a rename lost a report") }
-  run_a_build(ann, quiet)
+  scene.replace_each(kept)
+  scene.rename_each(kept)
+  run_a_build(scene.ann, scene.quiet)
 
   // What it reads back has to leave room for the largest scans too.
   server.restart()
-  for i in kept[..4] { steps.delete(bo, busy[i % 4], "{i}") }
+  scene.give_room_to_ann(kept[..4])
+  server.stop()
+}
+
+// One of the filters that Bo sends.
+data Upload { team: Text, name: Text }
+
+// Bo sends more of the costliest filters than fit. This returns those that the server took.
+fn Scene.take_every_entry(self) -> List<Upload> {
+  sent = List.filled_by(160, i => Upload { team: @busy[i % 4], name: "{i}" })
+  kept = @send_at_once(sent)
+  if kept.size != 61 { panic("the server took {kept.size} filters") }
+  if not @has_reports_of(kept) { panic("a report is wrong") }
+  kept
+}
+
+fn Scene.replace_each(self, kept: [Upload]) {
+  sent = kept + kept + kept
+  if @send_at_once(sent) != sent { panic("a replacement was refused") }
+  if not @has_reports_of(kept) { panic("a report is wrong") }
+}
+
+fn Scene.rename_each(self, kept: [Upload]) {
+  tasks.each_index(kept.size, max_tasks: uploaders, i => {
+    Upload { team, name } = kept[i]
+    steps.rename(@bo, team, name, "renamed-{name}")
+    steps.rename(@bo, team, "renamed-{name}", name)
+  })
+
+  if not @has_reports_of(kept) { panic("a rename lost a report") }
+}
+
+// Bo deletes these filters, and Ann then sends a large one 60 times at once.
+fn Scene.give_room_to_ann(self, spare: [Upload]) {
+  for upload in spare { steps.delete(@bo, upload.team, upload.name) }
 
   large = filters.filter_of_gaps()
-  if tasks.map_index(60, _ => submit_if_room(ann, quiet, "large", large)).has(false) {
+  if tasks.map_index(60, _ => submit_if_room(@ann, @quiet, "large", large)).has(false) {
     panic("deleting filters didn't make room")
   }
 
-  if gap_counts(ann, [quiet]) != [2, 131_071] { panic("a report is wrong") }
-  server.stop()
+  if gap_counts(@ann, [@quiet]) != [2, 131_071] { panic("a report is wrong") }
+}
+
+// Sends the costliest filter for each, and returns those that there was room for.
+fn Scene.send_at_once(self, uploads: [Upload]) -> List<Upload> {
+  filter = costliest_filter()
+  taken = tasks.map(uploads, max_tasks: uploaders, upload => {
+    if submit_if_room(@bo, upload.team, upload.name, filter) { some(upload) } else { none }
+  })
+
+  taken.filter_map(upload => upload)
+}
+
+fn Scene.has_reports_of(self, kept: [Upload]) -> Bool {
+  gap_counts(@bo, @busy) == List.filled(kept.size, 16_400)
 }
 
 fn main() {

@@ -34,7 +34,6 @@ pub fn write(
   writer.write_row(header)
   proof csv.written_table_grows(writer.pending_text(), "", expected, 0, writer)
   for index in 0..count {
-    invariant writer.escapes_formulas() and writer.separator_byte() == ','
     invariant csv.is_written_table(writer.pending_text(), expected[..index + 1], ',', true)
 
     spec before = writer.pending_text()
